@@ -1,0 +1,44 @@
+// These tests run the real main on a simulated network, disk and clock.
+import server/scenarios { checkpoint, send_sigterm, write_bytes, write_bytes_until }
+
+with scenarios
+
+fn with_server(scenario: fn()) {
+  scenarios.run(main, settings: ["--listen", "127.0.0.1:8090"], scenario)
+}
+
+// Sends a line on the named connection, which stays open. Returns the reply, which is empty if
+// there wasn't one.
+fn send(connection: Str, line: Str) -> Text {
+  reply = write_bytes_until(connection, "{line}\n", 10s, so_far => so_far.bytes().ends_with("\n"))
+  reply.bytes().utf8_lossy().trim_end()
+}
+
+test "a new server has an empty map" {
+  with_server(() => { expect send("display", "STATUS") == `{"towns":0}` })
+}
+
+test "a line that isn't a command closes the connection, and the lines after it aren't run" {
+  with_server(() => {
+    reply = write_bytes("stranger", "HELLO\nSTATUS\n", 1s)
+    expect reply.bytes() == `{"error":"unknown_command"}` + "\n"
+    expect reply.is_closed()
+  })
+}
+
+test "a line that's too long is refused" {
+  with_server(() => {
+    expect send("display", "x".repeat(257)) == `{"error":"line_too_long"}`
+  })
+}
+
+test "a shutdown doesn't wait for an idle client" {
+  with_server(() => {
+    _ = send("display", "STATUS")
+    since = checkpoint()
+    send_sigterm()
+    expect since.exit_codes() == [0]
+    elapsed_ms = checkpoint().at - since.at
+    expect elapsed_ms < 1000
+  })
+}
