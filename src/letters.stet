@@ -1,0 +1,58 @@
+// Reduces text to the letters that a knob offers: lower-case letters without accents, digits, and
+// a space for every other kind of gap.
+import unicode
+
+// This ends every spelling, and is offered like any other letter. Typing it says that the name is
+// complete, which tells house 1 from house 12. No name folds to it.
+pub const end_mark = '$'
+
+// Folds a whole name, leaving one space between its words.
+pub fn fold_name(name: Str) -> Text { fold(name).words().list().join(" ") }
+
+// Folds text, leaving a space for each character that separates words.
+pub fn fold(text: Str) -> Text {
+  var folded = ""
+  for written in text.chars {
+    if is_apostrophe(written) { continue }
+    if is_fraction(written) { folded.add(" ") }  // Otherwise 12½ would begin with 121.
+    for part in unicode.nfkd(unicode.fold_full(unicode.nfkd("{written}"))).chars {
+      folded.add(fold_part(part))
+    }
+  }
+
+  // Other scripts keep their marks, so put characters such as が and 한 together again.
+  unicode.nfc(folded)
+}
+
+// Folds one character of decomposed, lower-case text.
+fn fold_part(part: Char) -> Text {
+  if is_accent(part) or is_apostrophe(part) or unicode.is_default_ignorable(part) { return "" }
+  if plain_form(part) is some(plain) { return plain }
+  if is_part_of_word(part) { "{part}" } else { " " }
+}
+
+fn is_accent(character: Char) -> Bool { character is '\u{300}'..='\u{36f}' }
+
+fn is_apostrophe(character: Char) -> Bool { character is '\'' | '`' | '´' | '‘' | '’' | 'ʻ' | 'ʼ' }
+
+fn is_fraction(character: Char) -> Bool { character is '¼'..='¾' | '⅐'..='⅟' }
+
+fn is_part_of_word(character: Char) -> Bool {
+  unicode.is_letter(character)
+    or unicode.is_digit(character)
+    or unicode.category(character) is :nonspacing_mark | :spacing_mark | :letter_number
+}
+
+// Unicode doesn't split these into a plain letter and an accent.
+table plain_form(letter: Char) -> Str? {
+  'æ'        => "ae"
+  'œ'        => "oe"
+  'ø'        => "o"
+  'đ' or 'ð' => "d"
+  'þ'        => "th"
+  'ħ'        => "h"
+  'ı'        => "i"
+  'ł'        => "l"
+  'ŧ'        => "t"
+  else       => none
+}
