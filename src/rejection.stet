@@ -1,3 +1,4 @@
 // Why a request was rejected. The client gets the case's name.
 pub type Rejection =
+  | unspellable_name    // A name has no letter or digit.
   | too_many_spellings  // A name has more spellings than `spellings.max_per_name`.
