@@ -1,0 +1,48 @@
+// A map update: the changes as a supplier sends them, and the edits that they make to an atlas.
+import json { Json }
+import unicode
+import ./atlas { Edit, Id, Street }
+import ./label { Label, Names }
+import ./rejection { Rejection }
+
+pub data TownData is Json { id: Id, names: Names }
+pub data StreetData is Json { town: Id, id: Id, names: Names, houses: List<Names> }
+
+// Putting a town keeps its streets. Putting a street replaces all of its houses.
+pub type Change =
+  | put_town(TownData)
+  | put_street(StreetData)
+  | drop_town(id: Id)
+  | drop_street(town: Id, id: Id)
+
+// Turns changes into edits. Millions of houses have only a few thousand numbers between them, so
+// it makes one label for each number, and the houses share it.
+pub type Labeler { house_labels: Map<List<Text>, Frozen<Label>> = Map() }
+
+pub fn Labeler.new() -> Labeler { Labeler {} }
+
+pub fn Labeler.edit_for(edit self, change: Change) -> Edit {
+  match change {
+    :put_town(town) => :put_town(town.id, Frozen.of(Label.of_place(town.names)))
+    :put_street(street) => :put_street(street.town, Frozen.of(@street(street)))
+    :drop_town(id) => :drop_town(id)
+    :drop_street(town, id) => :drop_street(town, id)
+  }
+}
+
+fn Labeler.street(edit self, street: StreetData) -> Street {
+  // A house is known by its main name, so one that's listed twice would be counted twice.
+  main_names = Set.of(street.houses.map(names => unicode.name_key(names[0])))
+  if main_names.size < street.houses.size { fail Rejection.duplicate_house }
+
+  var houses = street.houses.map(names => @house_label(names))
+  houses.sort_by(house => house.sort_key[..])
+  Street { id: street.id, label: Label.of_place(street.names), houses }
+}
+
+fn Labeler.house_label(edit self, names: Names) -> Frozen<Label> {
+  if @house_labels.get(names) is some(label) { return label }
+  label = Frozen.of(Label.of_house(names))
+  @house_labels[names] = label
+  label
+}
