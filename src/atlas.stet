@@ -3,7 +3,7 @@
 import ./label { Label }
 import ./rejection { Rejection }
 
-pub type Id = Text where 1 <= it.size <= 64
+pub type Id = Text where 1 <= it.size <= 64 and it.bytes.all(byte => byte is '!'..='~')
 
 // Each list is in the order in which it's shown. A destination is one item of `houses`.
 pub data Street { id: Id, label: Label, houses: List<Frozen<Label>> }

@@ -35,6 +35,7 @@ fn main() {
   options = cli.read<Options>("speller")
   data: Path = options.data?.path() else "data"
   with saved_state.Store = database.open_in(data, saved_state.Options {}) {
+    state.load_atlas()
     database.upkeep().run(() => run_listener(options.listen))
   }
 }

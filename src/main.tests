@@ -15,7 +15,9 @@ fn send(connection: Str, line: Str) -> Text {
 }
 
 test "a new server has an empty map" {
-  with_server(() => { expect send("display", "STATUS") == `{"towns":0}` })
+  with_server(() => {
+    expect send("display", "STATUS") == `{"version":0,"towns":0}`
+  })
 }
 
 test "a line that isn't a command closes the connection, and the lines after it aren't run" {

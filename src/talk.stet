@@ -13,7 +13,7 @@ pub const options: listener.Options = listener.Options {
   files_per_connection: 0,
 }
 
-data Status is Json { towns: Size }
+data Status is Json { version: Int, towns: Size }
 
 pub fn handle_connection(edit connection: listener.Connection) {
   loop {
@@ -22,7 +22,8 @@ pub fn handle_connection(edit connection: listener.Connection) {
 
     // The client may be speaking another protocol, so its later lines mustn't run as commands.
     if line != "STATUS" { return connection.send(error_line("unknown_command")) }
-    connection.send("{json.encode(Status { towns: database.state().town_count() })}\n")
+    atlas = database.state().atlas()
+    connection.send("{json.encode(Status { version: atlas.version, towns: atlas.towns.size })}\n")
   }
 }
 

@@ -46,3 +46,18 @@ fn Labeler.house_label(edit self, names: Names) -> Frozen<Label> {
   @house_labels[names] = label
   label
 }
+
+// The changes that a client has sent and not yet committed. Each is spelled as it arrives, which
+// leaves little work for the commit.
+pub type Update {
+  pub readonly changes: List<Change> = [],
+  pub readonly edits: List<Edit> = [],
+  labeler: Labeler = Labeler {},
+}
+
+pub fn Update.new() -> Update { Update {} }
+
+pub fn Update.add(edit self, take change: Change) {
+  @edits.push(@labeler.edit_for(change))
+  @changes.push(change)
+}

@@ -1,0 +1,72 @@
+import ./sample_maps { addresses, street, town }
+
+// With few ids and names, random changes often meet. One id is the start of another.
+type Key = a | ab | b
+type Word = ash | elm | oak
+
+type Step =
+  | put_town(Key, Word)
+  | put_street(town: Key, id: Key, name: Word, houses: Set<Word>)
+  | drop_town(Key)
+  | drop_street(town: Key, id: Key)
+
+fn Step.change(self) -> Change {
+  match self {
+    :put_town(id, name) => town(id.name, name.name)
+    :put_street(place, id, name, houses) =>
+      street(place.name, id.name, name.name, houses.map(house => house.name))
+    :drop_town(id) => :drop_town(Id(id.name))
+    :drop_street(place, id) => :drop_street(Id(place.name), Id(id.name))
+  }
+}
+
+type Model { towns: Map<Key, Word> = Map(), streets: Map<(Key, Key), (Word, Set<Word>)> = Map() }
+
+// Returns false if the step isn't allowed.
+fn Model.follow(edit self, step: Step) -> Bool {
+  match step {
+    :put_town(id, name) => @towns[id] = name
+    :put_street(place, id, name, houses) => {
+      if not @towns.has(place) { return false }
+      @streets[(place, id)] = (name, houses)
+    }
+    :drop_town(id) => {
+      @towns.swap_remove(id)
+      @streets.retain((key, _) => key.0 != id)
+    }
+    :drop_street(place, id) => @streets.swap_remove((place, id))
+  }
+
+  true
+}
+
+fn Model.addresses(self) -> List<Text> {
+  var found = List<Text>()
+  for (place, _), (name, houses) in @streets {
+    town_name = @towns.get(place) else panic("a street has a town")
+    for house in houses { found.push("{town_name.name}, {name.name} {house.name}") }
+  }
+
+  found.sorted()
+}
+
+test "updates leave the map that a plain model has, and a restart finds the same" (
+  updates: List<List<Step>>,
+) {
+  var state = State {}, model = Model {}
+  state.rebuild_atlas()
+  for steps in updates {
+    var update = Update.new()
+    for step in steps {
+      if model.follow(step) { update.add(step.change()) }
+    }
+
+    version = state.apply(update)
+    expect state.atlas().version == version
+    expect addresses(state.atlas().value).sorted() == model.addresses()
+
+    var restarted = copy state
+    restarted.rebuild_atlas()
+    expect restarted.atlas().value == state.atlas().value
+  }
+}
