@@ -27,24 +27,35 @@ pub State is saved_state.Stored {
 
 pub const database = saved_state.Database<State>.new()
 
-// Makes the atlas from the saved map. Call it once, before anything else uses the store.
-pub fn load_atlas() {
-  database.change(rules.no_caller(), (state, tx) => {
-    tx.allow_when_full()  // It saves nothing, and lookups have to work on a full disk.
-    state.rebuild_atlas()
-  })
+// Holds the atlas until the first update puts one in the store. Startup can't put it there, since
+// the store takes no changes while its disk is full, and lookups have to work then too.
+pub shared port Startup = StartupAtlas { get, release }
+
+pub type StartupAtlas { atlas: Frozen<Atlas>? }
+
+pub fn StartupAtlas.load() -> StartupAtlas {
+  StartupAtlas { atlas: Frozen.of(database.state().read_atlas()) }
 }
+
+fn StartupAtlas.get(self) -> Frozen<Atlas>? { @atlas }
+
+fn StartupAtlas.release(edit self) { @atlas = none }
+
+pub fn latest_atlas() -> Frozen<Atlas> { database.state().atlas(Startup.get()) }
 
 // Returns the map's new version, once that's on disk.
 pub fn commit(update: Update) -> Int {
-  database.change(rules.no_caller(), (state, _) => state.apply(update))
+  at_startup = Startup.get()
+  version = database.change(rules.no_caller(), (state, _) => state.apply(update, at_startup))
+  Startup.release()
+  version
 }
 
-pub fn State.atlas(self) -> Frozen<Atlas> {
-  @atlases.get(latest) else panic("the atlas is loaded at startup")
+fn State.atlas(self, at_startup: Frozen<Atlas>?) -> Frozen<Atlas> {
+  (@atlases.get(latest) else at_startup) else panic("the first atlas is kept until an update")
 }
 
-fn State.rebuild_atlas(edit self) {
+fn State.read_atlas(self) -> Atlas {
   var labeler = Labeler.new(), edits = List<atlas.Edit>()
   for row in @towns.all() {
     edits.push(labeler.edit_for(:put_town(TownData { id: row.key(), names: row.value().names })))
@@ -56,12 +67,12 @@ fn State.rebuild_atlas(edit self) {
     edits.push(labeler.edit_for(:put_street(StreetData { town, id, names, houses })))
   }
 
-  @atlases.put(latest, Frozen.of(Atlas {}.edited(edits, @version)))
+  Atlas {}.edited(edits, @version)
 }
 
-fn State.apply(edit self, update: Update) -> Int {
+fn State.apply(edit self, update: Update, at_startup: Frozen<Atlas>?) -> Int {
   @version += 1
-  @atlases.put(latest, Frozen.of(@atlas().edited(update.edits, @version)))
+  @atlases.put(latest, Frozen.of(@atlas(at_startup).edited(update.edits, @version)))
   for change in update.changes { @save(change) }
 
   @version

@@ -54,19 +54,17 @@ test "updates leave the map that a plain model has, and a restart finds the same
   updates: List<List<Step>>,
 ) {
   var state = State {}, model = Model {}
-  state.rebuild_atlas()
+  at_startup = Frozen.of(state.read_atlas())
   for steps in updates {
     var update = Update.new()
     for step in steps {
       if model.follow(step) { update.add(step.change()) }
     }
 
-    version = state.apply(update)
-    expect state.atlas().version == version
-    expect addresses(state.atlas().value).sorted() == model.addresses()
-
-    var restarted = copy state
-    restarted.rebuild_atlas()
-    expect restarted.atlas().value == state.atlas().value
+    version = state.apply(update, at_startup)
+    latest_map = state.atlas(none)
+    expect latest_map.version == version
+    expect addresses(latest_map.value).sorted() == model.addresses()
+    expect state.read_atlas() == latest_map.value
   }
 }

@@ -1,8 +1,12 @@
 // Handles one connection: it reads each line, and sends one line of JSON in reply.
 import json { Json }
 import net
+import server/config
 import server/listener
-import ./state { database }
+import ./protocol
+import ./rejection { Rejection }
+import ./state
+import ./supplier
 
 const max_line_size = 256
 
@@ -15,24 +19,33 @@ pub const options: listener.Options = listener.Options {
 
 data Status is Json { version: Int, towns: Size }
 
-pub fn handle_connection(edit connection: listener.Connection) {
-  loop {
-    connection.mark_idle()  // A shutdown doesn't wait for a connection that is between requests.
-    line = connection.read_line(max_line_size)
-
-    // The client may be speaking another protocol, so its later lines mustn't run as commands.
-    if line != "STATUS" { return connection.send(error_line("unknown_command")) }
-    atlas = database.state().atlas()
-    connection.send("{json.encode(Status { version: atlas.version, towns: atlas.towns.size })}\n")
+pub fn handle_connection(edit connection: listener.Connection, tokens: config.Tokens) {
+  // A client that sent a bad line may be speaking another protocol, or be partway through an
+  // update, so its later lines mustn't run as commands.
+  serve_requests(edit connection, tokens) catch Rejection(reason) {
+    connection.send(reason.reply())
   }
 }
 
-fn error_line(code: Str) -> Text { "{json.object().put("error", code).finish()}\n" }
+fn serve_requests(edit connection: listener.Connection, tokens: config.Tokens) {
+  loop {
+    connection.mark_idle()  // A shutdown doesn't wait for a connection that is between requests.
+    match protocol.parse(connection.read_line(max_line_size)) {
+      :status => {
+        atlas = state.latest_atlas()
+        connection.send(
+          "{json.encode(Status { version: atlas.version, towns: atlas.towns.size })}\n"
+        )
+      }
+      :begin_update(token) => supplier.receive_update(edit connection, token, tokens)
+    }
+  }
+}
 
 pub fn send_goodbye(socket: net.Conn, reason: listener.EndReason) {
   match reason {
-    :full => _ = Net.write(socket, error_line("busy"))
-    :too_long => _ = Net.write(socket, error_line("line_too_long"))
+    :full => _ = Net.write(socket, Rejection.busy.reply())
+    :too_long => _ = Net.write(socket, Rejection.line_too_long.reply())
     :draining | :idle | :stopped(_) | :closed | :aborted => {}
   }
 }

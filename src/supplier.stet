@@ -1,0 +1,53 @@
+// Talks to a client that supplies a map update. This is the only code that changes the map.
+import error
+import json { Json }
+import server/auth_throttle
+import server/config
+import server/listener
+import ./protocol
+import ./rejection { Rejection }
+import ./state
+import ./update { Update }
+
+const max_line_size = 1 << 20
+const max_update_size = 16 << 20  // in bytes, counting all of its lines
+
+data Staged is Json { staged: Size }
+data Committed is Json { version: Int }
+
+// Reads an update up to its COMMIT, and commits it. After a failure the caller has to close the
+// connection, since the rest of the update may already be on its way.
+pub fn receive_update(edit connection: listener.Connection, token: Str, tokens: config.Tokens) {
+  supplier = match auth_throttle.verify_token_text(connection.socket, token, tokens) {
+    :valid(name) => name
+    :invalid => fail Rejection.bad_token
+    :try_later => fail Rejection.busy
+  }
+
+  update = read_changes(edit connection)
+  version = state.commit(update) catch error.Error(failure) {
+    Log.line("can't save a map update: {failure}")
+    fail rejection_for(failure)
+  }
+
+  Log.line("{supplier} committed version {version} of the map")
+  connection.send("{json.encode(Committed { version })}\n")
+}
+
+fn read_changes(edit connection: listener.Connection) -> Update {
+  var update = Update.new(), size = 0
+  loop {
+    connection.send("{json.encode(Staged { staged: update.changes.size })}\n")
+    connection.mark_idle()
+    line = connection.read_line(max_line_size)
+    :add(change) = protocol.parse_in_update(line) else return update
+    size += line.size
+    if size > max_update_size { fail Rejection.update_too_large }
+    update.add(change)
+  }
+}
+
+fn rejection_for(failure: error.Error) -> Rejection {
+  if not failure.had_no_effect() { return :maybe_saved }
+  if failure.status == 413 { :update_too_large } else { :not_saved }
+}
