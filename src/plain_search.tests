@@ -1,0 +1,82 @@
+// A slow, plain search to compare the real one with, and small maps whose names overlap a lot.
+import ./atlas { Atlas }
+import ./label { Label }
+import ./sample_maps { atlas_of, street, town }
+import ./search { Destination, Field, Query }
+import ./update { Change }
+
+pub type Place = Int where 0 <= it < 8
+const place_names = ["A", "Ab", "Ab|Abb", "Äb", "B|A", "St A", "A St|B", "Bab-a"]
+
+pub type House = Int where 0 <= it < 6
+const house_names = ["1", "12", "12a", "2|1", "21|A", "121|122"]
+
+pub data SmallStreet { name: Place, houses: Set<House> }
+pub data SmallTown { name: Place, streets: List<SmallStreet> } where streets.size <= 4
+pub type SmallMap = List<SmallTown> where it.size <= 4
+
+// Every letter that those names can be spelled with, and one that they can't.
+pub const alphabet = " $12abeiknrstz"
+
+pub fn small_atlas(towns: SmallMap) -> Atlas {
+  var changes = List<Change>()
+  for t, place in towns {
+    changes.push(town("{t}", place_names[place.name]))
+    for s, road in place.streets {
+      houses = road.houses.map(house => house_names[house])
+      changes.push(street("{t}", "{s}", place_names[road.name], houses))
+    }
+  }
+
+  atlas_of(changes)
+}
+
+pub fn remaining(atlas: Atlas, query: Query) -> List<Destination> {
+  var found = List<Destination>()
+  for place in atlas.towns {
+    for road in place.streets {
+      for house in road.houses {
+        if begins(place.label.value, query.town)
+            and begins(road.label, query.street)
+            and begins(house.value, query.number) {
+          found.push(Destination { town: place, street: road, house })
+        }
+      }
+    }
+  }
+
+  found
+}
+
+fn begins(label: Label, typed: [Char]) -> Bool {
+  label.spellings.any(spelling => spelling.letters.first_items(typed.size) == typed)
+}
+
+pub fn with_letters(query: Query, field: Field, letters: [Char]) -> Query {
+  var longer = copy query
+  match field {
+    :town => longer.town.extend(letters)
+    :street => longer.street.extend(letters)
+    :number => longer.number.extend(letters)
+  }
+
+  longer
+}
+
+pub fn useful_letters(atlas: Atlas, query: Query, field: Field) -> List<Char> {
+  alphabet.char_list()
+    .filter(letter => remaining(atlas, with_letters(query, field, [letter])).size > 0)
+}
+
+// Types a useful letter for each turn of the knob, so that the query still finds something.
+pub fn query_after(atlas: Atlas, turns: [(Field, u8)]) -> Query {
+  var query = Query {}
+  for (field, turn) in turns {
+    letters = useful_letters(atlas, query, field)
+    if letters.size > 0 {
+      query = with_letters(query, field, [letters[turn % letters.size]])
+    }
+  }
+
+  query
+}
