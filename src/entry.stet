@@ -1,0 +1,83 @@
+// One address that's being entered, on the version of the map that it began with.
+import ./atlas { Atlas }
+import ./choices { Choices }
+import ./letters
+import ./search { Destination, Field, Query }
+
+pub type Rows = Int where 1 <= it <= 100
+
+pub type Key =
+  | type_character(Char)
+  | complete
+  | back
+  | focus(Field)
+  | scroll_by(Int)
+  | scroll_to(Int)
+
+// Why a key did nothing.
+pub type Refusal = not_offered | nothing_to_complete | nothing_to_undo
+
+// All that a backspace restores. `top` is the position in the list of the window's first row.
+pub data View { query: Query, field: Field, count: Int, choices: Choices, top: Int }
+
+// `earlier` has a view for each time that letters were typed, so the map's names limit its size.
+pub type Entry {
+  pub readonly atlas: Frozen<Atlas>,
+  pub readonly rows: Rows,
+  pub readonly view: View,
+  earlier: List<View>,
+}
+
+pub fn Entry.new(atlas: Frozen<Atlas>, rows: Rows) -> Entry {
+  query = Query {}
+  count = search.count(atlas.value, query)
+  view = View {
+    query,
+    field: :town,
+    count,
+    choices: choices.find(atlas.value, query, :town),
+    top: 0,
+  }
+
+  Entry { atlas, rows, view, earlier: [] }
+}
+
+pub fn Entry.window(self) -> List<Destination> {
+  search.window(@atlas.value, @view.query, @view.top, @rows)
+}
+
+pub fn Entry.press(edit self, key: Key) {
+  match key {
+    :type_character(character) => @type_letters(@letters_for(character))
+    :complete => {
+      if @view.choices.completion.is_empty() { fail Refusal.nothing_to_complete }
+      @type_letters(copy @view.choices.completion)
+    }
+    :back => @view = @earlier.pop() else fail Refusal.nothing_to_undo
+    :focus(field) => {
+      @view = View { ..@view, field, choices: choices.find(@atlas.value, @view.query, field) }
+    }
+    :scroll_by(rows) => @view.top += rows.clamp(-@view.top, @last_top() - @view.top)
+    :scroll_to(position) => @view.top = position.clamp(0, @last_top())
+  }
+}
+
+// The list stops scrolling once its last row is in the window.
+fn Entry.last_top(self) -> Int { max(@view.count - @rows, 0) }
+
+// A keyboard may send a character that the knob doesn't have, such as Ü for u, or ß for ss.
+fn Entry.letters_for(self, character: Char) -> List<Char> {
+  if @view.choices.next.has(character) or character == letters.end_mark { return [character] }
+  letters.fold("{character}").char_list()
+}
+
+fn Entry.type_letters(edit self, typed: [Char]) {
+  if typed.is_empty() { fail Refusal.not_offered }
+  field = @view.field
+  query = @view.query.extended(field, typed)
+  count = search.count(@atlas.value, query)
+  if count == 0 { fail Refusal.not_offered }
+
+  @earlier.push(@view)
+  @view = View { query, field, count, choices: choices.find(@atlas.value, query, field), top: 0 }
+}

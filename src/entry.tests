@@ -1,0 +1,117 @@
+import ./plain_search { remaining, small_atlas, SmallMap, useful_letters, with_letters }
+import ./sample_maps { atlas_of, street, town }
+
+fn new_entry() -> Entry {
+  atlas = atlas_of([
+    town("1", "Gießen"),
+    street("1", "1", "Ost-Allee", ["1", "2", "3", "4", "5"]),
+    town("2", "Görlitz"),
+    street("2", "1", "Obermarkt", ["1", "2"]),
+  ])
+  Entry(Frozen.of(atlas), 3)
+}
+
+fn Entry.type_text(edit self, text: Str) {
+  for character in text.chars { @press(:type_character(character)) }
+}
+
+test "a character can be typed as it's written, and one backspace undoes it" {
+  var entry = new_entry()
+  entry.type_text("GIÉß")
+  expect entry.view.query.town == "giess".char_list()
+  entry.press(:back)
+  expect entry.view.query.town == "gie".char_list()
+
+  entry.press(:focus(:street))
+  entry.type_text("Ost-A")
+  expect entry.view.query.street == "ost a".char_list()
+}
+
+test "a key that can't be used changes nothing" {
+  var entry = new_entry()
+  entry.type_text("g")
+  entry.press(:scroll_by(2))
+  before = copy entry
+  expect entry.press(:type_character(each('x', 'ß', '\'', ' ', '$'))) fails :not_offered
+  expect entry.press(:complete) fails :nothing_to_complete
+  expect entry == before
+
+  entry.press(:back)
+  expect entry.press(:back) fails :nothing_to_undo
+}
+
+test "the end mark isn't taken for a space" {
+  var entry = new_entry()
+  entry.press(:focus(:street))
+  entry.type_text("ost")
+  expect entry.press(:type_character('$')) fails :not_offered
+}
+
+test "scrolling stops at both ends of the list" {
+  var entry = new_entry()
+  for (key, top) in [
+    (Key.scroll_by(3), 3),
+    (Key.scroll_by(Int.max_value()), 4),
+    (Key.scroll_by(-1), 3),
+    (Key.scroll_by(Int.min_value()), 0),
+    (Key.scroll_to(2), 2),
+    (Key.scroll_to(99), 4),
+  ] {
+    entry.press(key)
+    expect entry.view.top == top
+  }
+}
+
+test "on an empty map nothing is offered" {
+  var entry = Entry(Frozen.of(Atlas {}), 3)
+  entry.press(:scroll_by(1))
+  expect entry.view.count == 0 and entry.view.top == 0
+  expect entry.view.choices.next.is_empty() and entry.window().is_empty()
+}
+
+type Move = turn_and_press(u8) | complete | back | focus(Field) | scroll(i8)
+
+data Position { query: Query = Query {}, field: Field = :town, top: Int = 0 }
+
+test "any run of keys shows what a plain model does" (towns: SmallMap, moves: List<Move>) {
+  atlas = small_atlas(towns)
+  var entry = Entry(Frozen.of(atlas), 2), now = Position {}, past = List<Position>()
+  for move in moves {
+    match move {
+      :turn_and_press(turn) => {
+        useful = useful_letters(atlas, now.query, now.field)
+        if useful.is_empty() { continue }
+        letter = useful[turn % useful.size]
+        entry.press(:type_character(letter))
+        past.push(now)
+        now = Position { query: with_letters(now.query, now.field, [letter]), field: now.field }
+      }
+      :complete => {
+        if useful_letters(atlas, now.query, now.field).size != 1 { continue }
+        entry.press(:complete)
+        past.push(now)
+        while useful_letters(atlas, now.query, now.field) is [only] {
+          now = Position { query: with_letters(now.query, now.field, [only]), field: now.field }
+        }
+      }
+      :back => {
+        now = past.pop() else continue
+        entry.press(:back)
+      }
+      :focus(field) => {
+        entry.press(:focus(field))
+        now.field = field
+      }
+      :scroll(rows) => {
+        entry.press(:scroll_by(rows))
+        now.top = max(min(now.top + rows, remaining(atlas, now.query).size - 2), 0)
+      }
+    }
+
+    list = remaining(atlas, now.query)
+    expect Position { query: entry.view.query, field: entry.view.field, top: entry.view.top } == now
+    expect entry.view.count == list.size
+    expect entry.view.choices.next == useful_letters(atlas, now.query, now.field)
+    expect entry.window() == list[now.top..].first_items(2)
+  }
+}
