@@ -1,9 +1,11 @@
 // These tests run the real main on a simulated network, disk and clock.
+import json
 import tasks
 import server/scenarios {
   checkpoint, close, power_loss, send_sigterm, set_disk_fault, start, write_bytes,
   write_bytes_until,
 }
+import ./screen { Screen }
 
 with scenarios
 
@@ -35,6 +37,22 @@ const bath = `TOWN {"id":"bath","names":["Bath"]}`
 const york = `TOWN {"id":"york","names":["York","Jórvík"]}`
 const circus = `STREET {"town":"bath","id":"1","names":["Circus"],"houses":[["1"],["2"],["12"]]}`
 
+const shambles =
+  `STREET {"town":"york","id":"1","names":["Shambles"],"houses":[["1"],["35","Shrine"]]}`
+
+// Sends each line in turn, and returns the screen that the last one gets.
+fn screen_after(connection: Str, lines: [Str]) -> Screen {
+  screens = lines.map(line => json.decode<Screen>(send(connection, line)))
+  screens[screens.size - 1]
+}
+
+fn with_map(scenario: fn()) {
+  with_server(() => {
+    expect update("setup", [bath, york, circus, shambles]) == `{"version":1}`
+    scenario()
+  })
+}
+
 test "a new server has an empty map" {
   with_server(() => {
     expect send("display", "STATUS") == `{"version":0,"towns":0}`
@@ -63,6 +81,81 @@ test "a shutdown doesn't wait for an idle client" {
     expect since.exit_codes() == [0]
     elapsed_ms = checkpoint().at - since.at
     expect elapsed_ms < 1000
+  })
+}
+
+// ## Lookups
+
+test "an address is entered from its number to its town, by alternate names" {
+  with_map(() => {
+    expect screen_after("display", ["OPEN 2", "FIELD number"]).next == "123s"
+    expect screen_after("display", ["TYPE s", "FIELD town"]).next == "jy"
+    expect send("display", "TYPE J")
+      == `{"version":1,"field":"town","typed":{"town":"j","street":"","number":"s"},"next":"o",`
+        + `"completion":"orvik$","count":1,"top":0,"rows":[{"town":"Jórvík","street":"Shambles",`
+        + `"number":"Shrine","id":["york","1","35"]}]}`
+    expect screen_after("display", ["COMPLETE"]).typed.town == "jorvik$"
+  })
+}
+
+test "backspace brings back the same screen, scrolled to the same place" {
+  with_map(() => {
+    before = screen_after("display", ["OPEN 2", "GOTO 3", "SCROLL -1"])
+    expect before.top == 2 and before.rows.map(row => row.number) == ["12", "1"]
+    expect screen_after("display", ["TYPE b", "SCROLL 1", "FIELD street"]).count == 3
+    expect screen_after("display", ["BACK"]) == before
+  })
+}
+
+test "a key that's refused leaves the entry open, and as it was" {
+  with_map(() => {
+    expect send("display", "TYPE b") == `{"error":"no_entry"}`
+    before = screen_after("display", ["OPEN 2", "SCROLL 1"])
+    expect send("display", "TYPE q") == `{"error":"not_offered"}`
+    expect send("display", "BACK") == `{"error":"nothing_to_undo"}`
+    expect send("display", "COMPLETE") == `{"error":"nothing_to_complete"}`
+    expect send("display", "OPEN 0") == `{"error":"bad_argument"}`
+    expect screen_after("display", ["SCROLL 0"]) == before
+  })
+}
+
+test "an entry keeps its map through an update, and the next entry gets the new one" {
+  with_map(() => {
+    first = screen_after("display", ["OPEN 5"])
+    second = screen_after("display", ["TYPE b"])
+    expect update("supplier", ["DROP_TOWN bath"]) == `{"version":2}`
+    expect screen_after("display", ["TYPE a"]).count == 3
+    expect screen_after("display", ["BACK"]) == second
+    expect screen_after("display", ["BACK"]) == first
+
+    fresh = screen_after("display", ["OPEN 5"])
+    expect fresh.version == 2 and fresh.count == 2 and fresh.next == "jy"
+  })
+}
+
+test "displays that type while an update commits each see one whole version" {
+  with_map(() => {
+    (screens, reply) = simulate(
+      only: [],
+      () => tasks.all(
+        () => tasks.map_index(
+          3,
+          i => ["OPEN 5", "FIELD number", "TYPE 1", "BACK"].map(
+            line => screen_after("display-{i}", [line])
+          ),
+        ),
+        () => update("supplier", [
+          "DROP_STREET bath 1",
+          circus.replace(`["2"],`, `["13"],["14"],`),
+        ]),
+      ),
+    )
+
+    expect reply == `{"version":2}`
+    for seen in screens {
+      expect seen.map(each => (each.version, each.count)) is [(1, 5), (1, 5), (1, 3), (1, 5)]
+        | [(2, 6), (2, 6), (2, 5), (2, 6)]
+    }
   })
 }
 

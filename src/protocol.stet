@@ -1,19 +1,41 @@
 // Parses a line into a request. README.md lists the commands.
 import json
 import ./atlas { Id }
+import ./entry { Key, Rows }
 import ./rejection { Rejection }
+import ./search { Field }
 import ./update { Change, StreetData, TownData }
 
-pub type Request = status | begin_update(token: Text)
+pub type Request = lookup(Lookup) | begin_update(token: Text)
+
+pub type Lookup = status | open(Rows) | press(Key)
 
 // What a client may send once it has begun an update.
 pub type UpdateRequest = add(Change) | commit
 
 pub fn parse(line: [u8]) -> Request {
   match split_command(line) {
-    ("STATUS", none) => :status
     ("UPDATE", some(token)) => :begin_update(token)
-    ("STATUS" | "UPDATE", _) => fail Rejection.bad_argument
+    ("STATUS", none) => :lookup(:status)
+    ("OPEN", some(rows)) =>
+      :lookup(:open(Rows.of(parse_int(rows)) else fail Rejection.bad_argument))
+    ("UPDATE" | "STATUS" | "OPEN", _) => fail Rejection.bad_argument
+    (command, argument) => :lookup(:press(parse_key(command, argument)))
+  }
+}
+
+fn parse_key(command: Str, argument: Str?) -> Key {
+  match (command, argument) {
+    ("TYPE", some(text)) => {
+      [character] = text.char_list() else fail Rejection.bad_argument
+      :type_character(character)
+    }
+    ("COMPLETE", none) => :complete
+    ("BACK", none) => :back
+    ("FIELD", some(name)) => :focus(Field.from_name(name) else fail Rejection.bad_argument)
+    ("SCROLL", some(rows)) => :scroll_by(parse_int(rows))
+    ("GOTO", some(position)) => :scroll_to(parse_int(position))
+    ("TYPE" | "COMPLETE" | "BACK" | "FIELD" | "SCROLL" | "GOTO", _) => fail Rejection.bad_argument
     else => fail Rejection.unknown_command
   }
 }
@@ -44,3 +66,5 @@ fn parse_json<T: json.Json + Owned>(text: Str) -> T {
 }
 
 fn parse_id(text: Str) -> Id { Id.of(text) else fail Rejection.bad_argument }
+
+fn parse_int(text: Str) -> Int { text.to_int() else fail Rejection.bad_argument }

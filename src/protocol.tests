@@ -1,5 +1,27 @@
 import ./sample_maps { street, town }
 
+test "TYPE takes any one character, even a space" {
+  expect parse("TYPE ü") == :lookup(:press(:type_character('ü')))
+  expect parse("TYPE  ") == :lookup(:press(:type_character(' ')))
+}
+
+test "a malformed lookup is refused" {
+  for line in [
+    "OPEN",
+    "OPEN 0",
+    "OPEN 101",
+    "TYPE",
+    "TYPE ",
+    "TYPE ab",
+    "BACK 2",
+    "FIELD country",
+    "GOTO top",
+    "SCROLL 99999999999999999999",
+  ] {
+    expect parse(line) fails :bad_argument
+  }
+}
+
 test "the lines of an update are read as changes" {
   expect parse_in_update(`TOWN {"id":"k","names":["Köln","Cologne"]}`)
     == :add(town("k", "Köln|Cologne"))

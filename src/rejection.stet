@@ -6,6 +6,7 @@ pub type Rejection =
   | bad_argument  // What follows the command is missing, malformed or out of range.
   | line_too_long  // The line is over its limit.
   | busy  // The server has no room for this client or this request just now.
+  | no_entry  // A key came before OPEN.
   | bad_token  // The token isn't one that may update the map.
   | unspellable_name  // A name has no letter or digit.
   | too_many_spellings  // A name has more spellings than `spellings.max_per_name`.
@@ -17,5 +18,5 @@ pub type Rejection =
 
 data Reply is Json { error: Text }
 
-// Returns the line that tells the client.
-pub fn Rejection.reply(self) -> Text { "{json.encode(Reply { error: @name })}\n" }
+// Returns the line that tells the client of an error.
+pub fn reply(error: Str) -> Text { "{json.encode(Reply { error })}\n" }
