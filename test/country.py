@@ -1,0 +1,189 @@
+#!/usr/bin/env python3
+"""Runs the built server on a country's worth of addresses, and on the largest lines and updates
+that it allows. It checks the answers, and prints the times."""
+import json
+import os
+import random
+import socket
+import subprocess
+import threading
+import time
+from concurrent.futures import ThreadPoolExecutor
+
+TOWNS = 5_000
+STREETS = 200_000  # with 25 houses each, on average
+MAX_LINE = 1 << 20
+MAX_UPDATE = 16 << 20
+PORT = int(os.environ["PORT"])
+TOKEN = "0123456789abcdef0123"
+SYLLABLES = "al berg dorf en feld gar hau in kir lin mühl neu ober rhein see tal wald".split()
+
+
+def start_server():
+    server = subprocess.Popen(
+        [os.environ["PROGRAM"], "--listen", f"127.0.0.1:{PORT}"],
+        env={**os.environ, "MAP_TOKENS": f"test:{TOKEN}"},
+        stdout=subprocess.PIPE,
+    )
+    assert server.stdout.readline().startswith(b"listening")
+    return server
+
+
+def stop_server(server):
+    server.terminate()
+    assert server.wait(60) == 0
+
+
+class Client:
+    def __init__(self):
+        self.socket = socket.create_connection(("127.0.0.1", PORT), timeout=120)
+        self.replies = self.socket.makefile("rb")
+        self.times = []
+
+    def send(self, line):
+        began = time.monotonic()
+        self.socket.sendall(line.encode() + b"\n")
+        reply = self.replies.readline()
+        self.times.append(time.monotonic() - began)
+        return json.loads(reply)
+
+
+def update(lines):
+    """Sends an update without waiting for each reply. Returns the first that isn't a receipt."""
+    client = Client()
+    text = "\n".join([f"UPDATE {TOKEN}", *lines, "COMMIT\n"]).encode()
+    sender = threading.Thread(target=client.socket.sendall, args=(text,))
+    sender.start()
+    reply = next(json.loads(line) for line in client.replies if not line.startswith(b'{"staged"'))
+    sender.join()
+    return reply
+
+
+def line_of(command, **fields):
+    return f"{command} {json.dumps(fields, ensure_ascii=False, separators=(',', ':'))}"
+
+
+def make_country():
+    """Returns the lines that make the map, and each street's town, name and number of houses."""
+    rng = random.Random(1)
+
+    def name():
+        return "".join(rng.choices(SYLLABLES, k=rng.randint(2, 4))).title()
+
+    towns = [name() for _ in range(TOWNS)]
+    lines = [line_of("TOWN", id=str(i), names=[town, name()]) for i, town in enumerate(towns)]
+    streets = []
+    for i in range(STREETS):
+        town = int(TOWNS * rng.random() ** 3)  # The largest town has about 12,000 streets.
+        street, size = name() + rng.choice(["straße", "weg", " Platz"]), rng.randint(1, 49)
+        houses = [[str(number)] for number in range(1, size + 1)]
+        lines.append(line_of("STREET", town=str(town), id=str(i), names=[street], houses=houses))
+        streets.append((town, towns[town], street, size))
+    return lines, streets
+
+
+def full_updates(lines):
+    batch, size = [], 0
+    for line in lines:
+        if size + len(line.encode()) > MAX_UPDATE:
+            yield batch
+            batch, size = [], 0
+        batch.append(line)
+        size += len(line.encode())
+    yield batch
+
+
+def report(what, times):
+    times = sorted(times)
+    print(f"{what}: median {times[len(times) // 2] * 1e3:.1f} ms, worst {times[-1] * 1e3:.0f} ms")
+
+
+def enter_address(streets, seed):
+    """Types a random address with its fields in a random order, and then undoes it all."""
+    rng = random.Random(seed)
+    index = rng.randrange(len(streets))
+    town_id, town, street, size = streets[index]
+    number = str(rng.randint(1, size))
+    display = Client()
+    screen, history = display.send("OPEN 100"), []
+    for field, name in rng.sample([("town", town), ("street", street), ("number", number)], 3):
+        screen = display.send(f"FIELD {field}")
+        for character in name + "$":
+            screen = display.send(f"SCROLL {rng.randint(0, screen['count'])}")
+            history.append(screen)
+            screen = display.send(f"TYPE {character}")
+    assert [str(town_id), str(index), number] in [row["id"] for row in screen["rows"]]
+    for earlier in reversed(history):
+        assert display.send("BACK") == earlier
+    return display.times
+
+
+def check_whole_map(streets):
+    display = Client()
+    total = sum(size for *_, size in streets)
+    assert display.send("OPEN 100")["count"] == total
+    assert display.send(f"GOTO {total}")["top"] == total - 100
+    assert display.send("FIELD number")["next"] == "123456789"
+    assert display.send("TYPE 4")["next"] == "$0123456789"
+    assert display.send("TYPE 9")["count"] == sum(size == 49 for *_, size in streets)
+    assert display.send("FIELD street")["next"] == "abdefghiklmnorstw"
+    report(f"keys that search all {total:,} destinations", display.times)
+
+
+def check_entry_during_update(lines):
+    display = Client()
+    before = [display.send(line) for line in ["OPEN 10", "TYPE a", "TYPE l"]][-1]
+    display.times.clear()
+    with ThreadPoolExecutor(1) as pool:
+        committed = pool.submit(update, lines)
+        while not committed.done():
+            assert display.send("SCROLL 0") == before
+            time.sleep(0.02)
+    assert committed.result() == {"version": before["version"] + 1}
+    assert display.send("SCROLL 0") == before
+    report("keys during the largest update", display.times)
+
+
+def check_limits():
+    names = [f"{i:02} {'N ' * 10}".ljust(200, "x") for i in range(64)]  # with 1,024 spellings each
+    houses = [[str(number)] for number in range(100_000)]
+    street = line_of("STREET", town="big", id="1", names=names, houses=houses).ljust(MAX_LINE)
+    assert "version" in update([line_of("TOWN", id="big", names=names), street])
+    assert update([street + " "]) == {"error": "line_too_long"}
+    padded = line_of("TOWN", id="padded", names=["Padded"]).ljust(MAX_LINE)
+    assert update([padded] * 16 + ["DROP_TOWN big"]) == {"error": "update_too_large"}
+
+    display = Client()
+    for line in ["OPEN 100", "TYPE 6", "TYPE 3", "COMPLETE", "GOTO 100000"]:
+        screen = display.send(line)
+    assert screen["rows"][-1]["town"] == names[63] and screen["rows"][-1]["number"] == "99999"
+    assert "version" in update(["DROP_TOWN big"])
+
+
+def main():
+    lines, streets = make_country()
+    updates = list(full_updates(lines))
+    server = start_server()
+    try:
+        began = time.monotonic()
+        for version, batch in enumerate(updates, 1):
+            assert update(batch) == {"version": version}
+        print(f"loading the map in {len(updates)} updates: {time.monotonic() - began:.1f} s")
+        check_whole_map(streets)
+        with ThreadPoolExecutor(4) as pool:
+            runs = pool.map(lambda seed: enter_address(streets, seed), range(12))
+            report("keys from four displays at once", [each for run in runs for each in run])
+        check_entry_during_update(updates[0])
+        check_limits()
+
+        stop_server(server)
+        began = time.monotonic()
+        server = start_server()
+        print(f"restarting: {time.monotonic() - began:.1f} s")
+        check_whole_map(streets)
+        stop_server(server)
+    finally:
+        server.kill()
+
+
+main()
