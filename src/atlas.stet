@@ -10,6 +10,12 @@ pub data Street { id: Id, label: Label, houses: List<Frozen<Label>> }
 pub data Town { id: Id, label: Frozen<Label>, streets: List<Frozen<Street>> }
 pub data Atlas { version: Int = 0, towns: List<Frozen<Town>> = [] }
 
+// Call this before a search looks at the town's houses. A search meets each street's cache misses
+// one after another, while in this short loop they overlap.
+pub fn Town.prefetch_houses(self) {
+  for street in @streets { street.houses.prefetch(0) }
+}
+
 // Dropping what isn't there does nothing, so an update can safely be sent twice.
 pub type Edit =
   | put_town(id: Id, label: Frozen<Label>)

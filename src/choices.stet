@@ -21,6 +21,7 @@ type Endings { firsts: Set<Char> = Set(), common: List<Char>? = none }
 fn Endings.add_town(edit self, town: Town, query: Query, field: Field) {
   if not town.label.fits(query.town) { return }
   if field is not :town {
+    if field is :number or not query.number.is_empty() { town.prefetch_houses() }
     for street in town.streets { @add_street(street.value, query, field) }
   } else if town.streets.any(street => has_destination(street.value, query)) {
     @add_label(town.label.value, query.town)

@@ -51,7 +51,8 @@ fn sort_key(name: Str) -> Text {
 
 // Returns whether some spelling begins with what was typed.
 pub fn Label.fits(self, typed: [Char]) -> Bool {
-  @spellings.any(spelling => spelling.letters.starts_with(typed))
+  // The first test saves reading the spellings, which are seldom in the cache.
+  typed.is_empty() or @spellings.any(spelling => spelling.letters.starts_with(typed))
 }
 
 // Returns the name to show, which is the first that fits what was typed.

@@ -32,6 +32,7 @@ pub fn count(atlas: Atlas, query: Query) -> Int {
 
 fn count_in_town(town: Town, query: Query) -> Int {
   if not town.label.fits(query.town) { return 0 }
+  if not query.number.is_empty() { town.prefetch_houses() }
   town.streets.sum(street => count_in_street(street.value, query))
 }
 
@@ -47,6 +48,7 @@ pub fn window(atlas: Atlas, query: Query, top: Int, rows: Size) -> List<Destinat
   for town in atlas.towns {
     if found.size == rows { break }
     if not town.label.fits(query.town) { continue }
+    if not query.number.is_empty() { town.prefetch_houses() }
     for street in town.streets {
       if found.size == rows { break }
       in_street = count_in_street(street.value, query)
