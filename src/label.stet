@@ -49,8 +49,14 @@ fn sort_key(name: Str) -> Text {
   key
 }
 
+pub spec fn Label.begins_with(self, typed: [Char]) -> Bool {
+  any spelling in @spellings { typed.is_prefix_of(spelling.letters) }
+}
+
 // Returns whether some spelling begins with what was typed.
 pub fn Label.fits(self, typed: [Char]) -> Bool {
+  claim result == @begins_with(typed)
+
   // The first test saves reading the spellings, which are seldom in the cache.
   typed.is_empty() or @spellings.any(spelling => spelling.letters.starts_with(typed))
 }

@@ -26,37 +26,93 @@ pub fn Query.extended(self, field: Field, letters: [Char]) -> Query {
   }
 }
 
-pub fn count(atlas: Atlas, query: Query) -> Int {
-  atlas.towns.sum(town => count_in_town(town.value, query))
+// ## What a search should find
+
+// Every destination that fits the query, once each and in the atlas's order.
+pub spec fn matches(atlas: Atlas, query: Query) -> [Destination] {
+  atlas.towns.flat_map(town => matches_in_town(town, query))
 }
 
-fn count_in_town(town: Town, query: Query) -> Int {
+pub spec fn matches_in_town(town: Frozen<Town>, query: Query) -> [Destination] {
+  if not town.label.begins_with(query.town) { return [] }
+  town.streets.flat_map(street => matches_in_street(town, street, query))
+}
+
+pub spec fn matches_in_street(
+  town: Frozen<Town>,
+  street: Frozen<Street>,
+  query: Query,
+) -> [Destination] {
+  if not street.label.begins_with(query.street) { return [] }
+  street.houses
+    .filter(house => house.begins_with(query.number))
+    .map(house => Destination { town, street, house })
+}
+
+// ## Searching
+
+pub fn count(atlas: Atlas, query: Query) -> Int {
+  claim result == matches(atlas, query).size
+
+  atlas.towns.sum(town => count_in_town(town, query))
+}
+
+fn count_in_town(town: Frozen<Town>, query: Query) -> Int {
+  claim result == matches_in_town(town, query).size
+
   if not town.label.fits(query.town) { return 0 }
   if not query.number.is_empty() { town.prefetch_houses() }
   town.streets.sum(street => count_in_street(street.value, query))
 }
 
 fn count_in_street(street: Street, query: Query) -> Int {
+  claim result
+    == if street.label.begins_with(query.street) {
+      street.houses.count(house => house.begins_with(query.number))
+    } else {
+      0
+    }
+
   if not street.label.fits(query.street) { return 0 }
   if query.number.is_empty() { return street.houses.size }
   street.houses.count(house => house.fits(query.number))
 }
 
 // Returns up to `rows` of the destinations that fit, after skipping the first `top` of them.
-pub fn window(atlas: Atlas, query: Query, top: Int, rows: Size) -> List<Destination> {
+pub fn window(atlas: Atlas, query: Query, top: Size, rows: Size) -> List<Destination> {
+  claim identical(result, part_of(matches(atlas, query), top, rows))
+
   var found = List<Destination>(), passed = 0
-  for town in atlas.towns {
-    if found.size == rows { break }
-    if not town.label.fits(query.town) { continue }
+  for t, town in atlas.towns {
+    invariant is_window(
+      found,
+      passed,
+      atlas.towns[..t].flat_map(each => matches_in_town(each, query)),
+      top,
+      rows,
+    )
+
+    spec before = atlas.towns[..t].flat_map(each => matches_in_town(each, query))
+    if found.size == rows or not town.label.fits(query.town) { continue }
     if not query.number.is_empty() { town.prefetch_houses() }
-    for street in town.streets {
-      if found.size == rows { break }
+    for s, street in town.streets {
+      invariant is_window(
+        found,
+        passed,
+        before + town.streets[..s].flat_map(each => matches_in_street(town, each, query)),
+        top,
+        rows,
+      )
+
+      spec so_far =
+        before + town.streets[..s].flat_map(each => matches_in_street(town, each, query))
+      proof window_grows(so_far, matches_in_street(town, street, query), top, rows)
+      if found.size == rows { continue }
       in_street = count_in_street(street.value, query)
       if in_street > 0 and passed + in_street > top {
-        houses = street.houses.filter(house => house.fits(query.number))
-        for house in houses[max(top - passed, 0)..].first_items(rows - found.size) {
-          found.push(Destination { town, street, house })
-        }
+        found.extend(
+          list_street(town, street, query)[max(top - passed, 0)..].first_items(rows - found.size)
+        )
       }
 
       passed += in_street
@@ -64,4 +120,37 @@ pub fn window(atlas: Atlas, query: Query, top: Int, rows: Size) -> List<Destinat
   }
 
   found
+}
+
+fn list_street(town: Frozen<Town>, street: Frozen<Street>, query: Query) -> List<Destination> {
+  claim if street.label.begins_with(query.street) {
+    identical(result, matches_in_street(town, street, query))
+  }
+
+  street.houses
+    .filter(house => house.fits(query.number))
+    .map(house => Destination { town, street, house })
+}
+
+spec fn is_window(
+  found: [Destination],
+  passed: Int,
+  list: [Destination],
+  top: Int,
+  rows: Int,
+) -> Bool {
+  identical(found, part_of(list, top, rows)) and (found.size == rows or passed == list.size)
+}
+
+proof fn window_grows(list: [Destination], more: [Destination], top: Int, rows: Int) {
+  require top >= 0, rows >= 0
+  claim identical(
+    part_of(list + more, top, rows),
+    part_of(list, top, rows) + part_of(more, top - list.size, rows - part_of(list, top, rows).size),
+  )
+}
+
+pub spec fn part_of(list: [Destination], top: Int, rows: Int) -> [Destination] {
+  start = min(max(top, 0), list.size)
+  list[start..min(start + max(rows, 0), list.size)]
 }
