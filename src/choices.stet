@@ -1,17 +1,91 @@
 // Works out what can be typed next in one field, given what's in all three.
+part proofs/choices
+
 import ./atlas { Atlas, Street, Town }
 import ./label { Label }
-import ./search { Field, Query }
+import ./search { Field, matches, Query }
 
 // `next` is in order. `completion` is the longest run of letters that every remaining spelling
 // goes on with, so it's empty unless there's just one next letter.
 pub data Choices { next: List<Char>, completion: List<Char> }
 
-pub fn find(atlas: Atlas, query: Query, field: Field) -> Choices {
-  var endings = Endings {}
-  for town in atlas.towns { endings.add_town(town.value, query, field) }
+pub spec fn Choices.are_right(self, atlas: Atlas, query: Query, field: Field) -> Bool {
+  @offers_exactly_useful_letters(atlas, query, field)
+    and @completion_loses_nothing(atlas, query, field)
+}
 
-  Choices { next: endings.firsts.keys().sorted(), completion: endings.common else [] }
+// A letter is offered if typing it would leave a destination, and only then.
+pub spec fn Choices.offers_exactly_useful_letters(
+  self,
+  atlas: Atlas,
+  query: Query,
+  field: Field,
+) -> Bool {
+  every letter: Char {
+    every longer: Query {
+      if longer.extends(query, field, [letter]) {
+        @next.has(letter) == (matches(atlas, longer).size > 0)
+      }
+    }
+  }
+}
+
+// Typing the completion leaves the same list.
+pub spec fn Choices.completion_loses_nothing(
+  self,
+  atlas: Atlas,
+  query: Query,
+  field: Field,
+) -> Bool {
+  every longer: Query {
+    if longer.extends(query, field, @completion) {
+      identical(matches(atlas, longer), matches(atlas, query))
+    }
+  }
+}
+
+pub fn find(atlas: Atlas, query: Query, field: Field) -> Choices {
+  claim result.are_right(atlas, query, field)
+
+  var endings = Endings {}
+  for at, town in atlas.towns {
+    invariant every letter: Char {
+      endings.firsts.has(letter)
+        == any each in atlas.towns[..at] { town_leads_on(each.value, query, field, [letter]) }
+    }
+
+    invariant every letters: List<Char> {
+      if endings.allows(letters) {
+        every each in atlas.towns[..at] { town_is_kept(each.value, query, field, letters) }
+      }
+    }
+
+    endings.add_town(town.value, query, field)
+  }
+
+  spec seen = endings
+  choices = Choices { next: endings.firsts.keys().sorted(), completion: endings.common else [] }
+  prove every letter: Char { choices.next.has(letter) == seen.firsts.has(letter) }
+  prove seen.allows(choices.completion)
+  prove every letter: Char {
+    every longer: Query {
+      if longer.extends(query, field, [letter]) {
+        choices.next.has(letter) == (matches(atlas, longer).size > 0)
+      }
+    }
+  } by {
+    finds_when_leading_on(atlas, query, field, [letter], longer)
+  }
+
+  prove every longer: Query {
+    if longer.extends(query, field, choices.completion) {
+      identical(matches(atlas, longer), matches(atlas, query))
+    }
+  } by {
+    same_when_kept(atlas, query, field, choices.completion, longer)
+  }
+
+  choices
 }
 
 // A summary of how the spellings that have been seen go on after what was typed: their first
@@ -19,34 +93,124 @@ pub fn find(atlas: Atlas, query: Query, field: Field) -> Choices {
 type Endings { firsts: Set<Char> = Set(), common: List<Char>? = none }
 
 fn Endings.add_town(edit self, town: Town, query: Query, field: Field) {
+  claim every letter: Char {
+    @firsts.has(letter)
+      == ((old @firsts).has(letter) or town_leads_on(town, query, field, [letter]))
+  }
+
+  claim every letters: List<Char> {
+    if @allows(letters) {
+      (old self).allows(letters) and town_is_kept(town, query, field, letters)
+    }
+  }
+
   if not town.label.fits(query.town) { return }
   if field is not :town {
     if field is :number or not query.number.is_empty() { town.prefetch_houses() }
-    for street in town.streets { @add_street(street.value, query, field) }
+    for at, street in town.streets {
+      invariant every letter: Char {
+        @firsts.has(letter)
+          == ((old @firsts).has(letter) or any each in town.streets[..at] {
+            street_leads_on(each.value, query, field, [letter])
+          })
+      }
+
+      invariant every letters: List<Char> {
+        if @allows(letters) {
+          (old self).allows(letters) and every each in town.streets[..at] {
+            street_is_kept(each.value, query, field, letters)
+          }
+        }
+      }
+
+      @add_street(street.value, query, field)
+    }
   } else if town.streets.any(street => has_destination(street.value, query)) {
     @add_label(town.label.value, query.town)
   }
 }
 
 fn Endings.add_street(edit self, street: Street, query: Query, field: Field) {
+  require field is not :town
+  claim every letter: Char {
+    @firsts.has(letter)
+      == ((old @firsts).has(letter) or street_leads_on(street, query, field, [letter]))
+  }
+
+  claim every letters: List<Char> {
+    if @allows(letters) {
+      (old self).allows(letters) and street_is_kept(street, query, field, letters)
+    }
+  }
+
   if field is :street {
     if has_destination(street, query) { @add_label(street.label, query.street) }
   } else if street.label.fits(query.street) {
-    for house in street.houses { @add_label(house.value, query.number) }
+    for at, house in street.houses {
+      invariant every letter: Char {
+        @firsts.has(letter)
+          == ((old @firsts).has(letter)
+            or any each in street.houses[..at] { each.begins_with(query.number + [letter]) })
+      }
+
+      invariant every letters: List<Char> {
+        if @allows(letters) {
+          (old self).allows(letters) and every each in street.houses[..at] {
+            label_is_kept(each.value, query.number, letters)
+          }
+        }
+      }
+
+      @add_label(house.value, query.number)
+    }
   }
 }
 
 fn has_destination(street: Street, query: Query) -> Bool {
+  claim result == street_reaches(street, query.street, query.number)
+
   street.label.fits(query.street) and street.houses.any(house => house.fits(query.number))
 }
 
 fn Endings.add_label(edit self, label: Label, typed: [Char]) {
-  for spelling in label.spellings {
+  claim every letter: Char {
+    @firsts.has(letter) == ((old @firsts).has(letter) or label.begins_with(typed + [letter]))
+  }
+
+  claim every letters: List<Char> {
+    if @allows(letters) {
+      (old self).allows(letters) and label_is_kept(label, typed, letters)
+    }
+  }
+
+  for at, spelling in label.spellings {
+    invariant every letter: Char {
+      @firsts.has(letter)
+        == ((old @firsts).has(letter)
+          or any each in label.spellings[..at] { (typed + [letter]).is_prefix_of(each.letters) })
+    }
+
+    invariant every letters: List<Char> {
+      if @allows(letters) {
+        (old self).allows(letters) and every each in label.spellings[..at] {
+          if typed.is_prefix_of(each.letters) { (typed + letters).is_prefix_of(each.letters) }
+        }
+      }
+    }
+
     if spelling.letters.starts_with(typed) { @add(spelling.letters[typed.size..]) }
   }
 }
 
 fn Endings.add(edit self, ending: [Char]) {
+  claim every letter: Char {
+    @firsts.has(letter) == ((old @firsts).has(letter) or ending.first() == letter)
+  }
+
+  claim every letters: List<Char> {
+    if @allows(letters) { (old self).allows(letters) and letters.is_prefix_of(ending) }
+  }
+
   if ending.first() is some(letter) { @firsts.add(letter) }
   if edit @common is some(common) {
     common.truncate(common_prefix_size(common, ending))
@@ -56,6 +220,8 @@ fn Endings.add(edit self, ending: [Char]) {
 }
 
 fn common_prefix_size(a: [Char], b: [Char]) -> Size {
+  claim result <= a.size and a[..result].is_prefix_of(b)
+
   var size = 0
   while size < a.size and size < b.size and a[size] == b[size] { size += 1 }
   size

@@ -19,11 +19,20 @@ pub fn Query.typed(self, field: Field) -> [Char] {
 }
 
 pub fn Query.extended(self, field: Field, letters: [Char]) -> Query {
+  claim result.extends(self, field, letters)
+
   match field {
     :town => Query { ..self, town: @town + letters }
     :street => Query { ..self, street: @street + letters }
     :number => Query { ..self, number: @number + letters }
   }
+}
+
+// True if this is `shorter` with the letters added to that field, and to no other.
+pub spec fn Query.extends(self, shorter: Query, field: Field, letters: [Char]) -> Bool {
+  @town == shorter.town + (if field is :town { letters } else { [] })
+    and @street == shorter.street + (if field is :street { letters } else { [] })
+    and @number == shorter.number + (if field is :number { letters } else { [] })
 }
 
 // ## What a search should find
