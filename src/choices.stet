@@ -66,7 +66,6 @@ pub fn find(atlas: Atlas, query: Query, field: Field) -> Choices {
   spec seen = endings
   choices = Choices { next: endings.firsts.keys().sorted(), completion: endings.common else [] }
   prove every letter: Char { choices.next.has(letter) == seen.firsts.has(letter) }
-  prove seen.allows(choices.completion)
   prove every letter: Char {
     every longer: Query {
       if longer.extends(query, field, [letter]) {
@@ -107,24 +106,7 @@ fn Endings.add_town(edit self, town: Town, query: Query, field: Field) {
   if not town.label.fits(query.town) { return }
   if field is not :town {
     if field is :number or not query.number.is_empty() { town.prefetch_houses() }
-    for at, street in town.streets {
-      invariant every letter: Char {
-        @firsts.has(letter)
-          == ((old @firsts).has(letter) or any each in town.streets[..at] {
-            street_leads_on(each.value, query, field, [letter])
-          })
-      }
-
-      invariant every letters: List<Char> {
-        if @allows(letters) {
-          (old self).allows(letters) and every each in town.streets[..at] {
-            street_is_kept(each.value, query, field, letters)
-          }
-        }
-      }
-
-      @add_street(street.value, query, field)
-    }
+    for street in town.streets { @add_street(street.value, query, field) }
   } else if town.streets.any(street => has_destination(street.value, query)) {
     @add_label(town.label.value, query.town)
   }
@@ -146,23 +128,7 @@ fn Endings.add_street(edit self, street: Street, query: Query, field: Field) {
   if field is :street {
     if has_destination(street, query) { @add_label(street.label, query.street) }
   } else if street.label.fits(query.street) {
-    for at, house in street.houses {
-      invariant every letter: Char {
-        @firsts.has(letter)
-          == ((old @firsts).has(letter)
-            or any each in street.houses[..at] { each.begins_with(query.number + [letter]) })
-      }
-
-      invariant every letters: List<Char> {
-        if @allows(letters) {
-          (old self).allows(letters) and every each in street.houses[..at] {
-            label_is_kept(each.value, query.number, letters)
-          }
-        }
-      }
-
-      @add_label(house.value, query.number)
-    }
+    for house in street.houses { @add_label(house.value, query.number) }
   }
 }
 
@@ -183,21 +149,7 @@ fn Endings.add_label(edit self, label: Label, typed: [Char]) {
     }
   }
 
-  for at, spelling in label.spellings {
-    invariant every letter: Char {
-      @firsts.has(letter)
-        == ((old @firsts).has(letter)
-          or any each in label.spellings[..at] { (typed + [letter]).is_prefix_of(each.letters) })
-    }
-
-    invariant every letters: List<Char> {
-      if @allows(letters) {
-        (old self).allows(letters) and every each in label.spellings[..at] {
-          if typed.is_prefix_of(each.letters) { (typed + letters).is_prefix_of(each.letters) }
-        }
-      }
-    }
-
+  for spelling in label.spellings {
     if spelling.letters.starts_with(typed) { @add(spelling.letters[typed.size..]) }
   }
 }

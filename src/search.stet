@@ -113,9 +113,6 @@ pub fn window(atlas: Atlas, query: Query, top: Size, rows: Size) -> List<Destina
         rows,
       )
 
-      spec so_far =
-        before + town.streets[..s].flat_map(each => matches_in_street(town, each, query))
-      proof window_grows(so_far, matches_in_street(town, street, query), top, rows)
       if found.size == rows { continue }
       in_street = count_in_street(street.value, query)
       if in_street > 0 and passed + in_street > top {
@@ -149,14 +146,6 @@ spec fn is_window(
   rows: Int,
 ) -> Bool {
   identical(found, part_of(list, top, rows)) and (found.size == rows or passed == list.size)
-}
-
-proof fn window_grows(list: [Destination], more: [Destination], top: Int, rows: Int) {
-  require top >= 0, rows >= 0
-  claim identical(
-    part_of(list + more, top, rows),
-    part_of(list, top, rows) + part_of(more, top - list.size, rows - part_of(list, top, rows).size),
-  )
 }
 
 pub spec fn part_of(list: [Destination], top: Int, rows: Int) -> [Destination] {

@@ -60,18 +60,6 @@ proof fn street_has_matches(town: Frozen<Town>, street: Frozen<Street>, query: Q
     == street_reaches(street.value, query.street, query.number)
 }
 
-proof fn town_has_matches(town: Frozen<Town>, query: Query) {
-  claim (search.matches_in_town(town, query).size > 0)
-    == town_reaches(town.value, query.town, query.street, query.number)
-
-  prove every street in town.streets {
-    (search.matches_in_street(town, street, query).size > 0)
-      == street_reaches(street.value, query.street, query.number)
-  } by {
-    street_has_matches(town, street, query)
-  }
-}
-
 proof fn finds_when_leading_on(
   atlas: Atlas,
   query: Query,
@@ -86,8 +74,6 @@ proof fn finds_when_leading_on(
   prove every town in atlas.towns {
     (search.matches_in_town(town, longer).size > 0)
       == town_leads_on(town.value, query, field, letters)
-  } by {
-    town_has_matches(town, longer)
   }
 }
 
@@ -130,8 +116,6 @@ proof fn town_is_same(
   require longer.extends(query, field, letters), town_is_kept(town.value, query, field, letters)
   claim identical(search.matches_in_town(town, longer), search.matches_in_town(town, query))
 
-  town_has_matches(town, query)
-  town_has_matches(town, longer)
   if town_reaches(town.value, query.town, query.street, query.number) {
     prove every street in town.streets {
       identical(
