@@ -1,8 +1,10 @@
 // One address that's being entered, on the version of the map that it began with.
+part proofs/entry
+
 import ./atlas { Atlas }
 import ./choices { Choices }
 import ./letters
-import ./search { Destination, Field, Query }
+import ./search { Destination, Field, matches, Query }
 
 pub type Rows = Int where 1 <= it <= 100
 
@@ -18,7 +20,13 @@ pub type Key =
 pub type Refusal = not_offered | nothing_to_complete | nothing_to_undo
 
 // All that a backspace restores. `top` is the position in the list of the window's first row.
-pub data View { query: Query, field: Field, count: Int, choices: Choices, top: Int }
+pub data View { query: Query, field: Field, count: Size, choices: Choices, top: Size }
+
+spec fn View.is_right(self, atlas: Atlas, rows: Int) -> Bool {
+  @count == matches(atlas, @query).size
+    and @choices.are_right(atlas, @query, @field)
+    and @top <= max(@count - rows, 0)
+}
 
 // `earlier` has a view for each time that letters were typed, so the map's names limit its size.
 pub type Entry {
@@ -27,6 +35,12 @@ pub type Entry {
   pub readonly view: View,
   earlier: List<View>,
 }
+  // Whatever keys are pressed, the count and the choices are right for what has been typed.
+  claim @view.is_right(@atlas.value, @rows)
+  claim every view in @earlier { view.is_right(@atlas.value, @rows) }
+
+  // An entry stays on its version of the map.
+  claim every method { identical(@atlas, old @atlas) and @rows == old @rows }
 
 pub fn Entry.new(atlas: Frozen<Atlas>, rows: Rows) -> Entry {
   query = Query {}
@@ -43,10 +57,37 @@ pub fn Entry.new(atlas: Frozen<Atlas>, rows: Rows) -> Entry {
 }
 
 pub fn Entry.window(self) -> List<Destination> {
+  claim identical(result, search.part_of(matches(@atlas.value, @view.query), @view.top, @rows))
+
   search.window(@atlas.value, @view.query, @view.top, @rows)
 }
 
 pub fn Entry.press(edit self, key: Key) {
+  claim if fails { identical(self, old self) }
+
+  // An offered character is always accepted, and typing never leads to an empty list.
+  claim if key is :type_character(character) and (old @view.choices.next).has(character) {
+    succeeds and @view.query.extends(old @view.query, old @view.field, [character])
+  }
+
+  claim if succeeds and key is :type_character(_) | :complete { @view.count > 0 }
+
+  // Taking a completion loses no destination.
+  claim if key is :complete {
+    identical(matches(@atlas.value, @view.query), matches(@atlas.value, old @view.query))
+  }
+
+  // Typing remembers the view, only a backspace forgets it, and that brings it back exactly.
+  claim if key is :back { succeeds == (old @earlier.size > 0) }
+  claim if succeeds {
+    match key {
+      :type_character(_) | :complete => identical(@earlier, old @earlier + [old @view])
+      :back => identical(@earlier + [@view], old @earlier)
+      :focus(_) | :scroll_by(_) | :scroll_to(_) =>
+        identical(@earlier, old @earlier) and @view.query == old @view.query
+    }
+  }
+
   match key {
     :type_character(character) => @type_letters(@letters_for(character))
     :complete => {

@@ -60,7 +60,7 @@ pub spec fn matches_in_street(
 
 // ## Searching
 
-pub fn count(atlas: Atlas, query: Query) -> Int {
+pub fn count(atlas: Atlas, query: Query) -> Size {
   claim result == matches(atlas, query).size
 
   atlas.towns.sum(town => count_in_town(town, query))
