@@ -12,6 +12,9 @@ import ./update { Update }
 const max_line_size = 1 << 20
 const max_update_size = 16 << 20  // in bytes, counting all of its lines
 
+// A commit needs working memory, even if it only drops things, so the map may not grow into this.
+const room_to_commit = 32 << 20
+
 data Staged is Json { staged: Size }
 data Committed is Json { version: Int }
 
@@ -43,6 +46,10 @@ fn read_changes(edit connection: listener.Connection) -> Update {
     :add(change) = protocol.parse_in_update(line) else return update
     size += line.size
     if size > max_update_size { fail Rejection.update_too_large }
+
+    // Displays need memory too. An update that only drops things may go on, since it frees some.
+    adds_data = change is :put_town(_) | :put_street(_)
+    if adds_data and not config.has_memory_for_growth(room_to_commit) { fail Rejection.not_saved }
     update.add(change)
   }
 }

@@ -4,6 +4,7 @@ that it allows. It checks the answers, and prints the times."""
 import json
 import os
 import random
+import shutil
 import socket
 import subprocess
 import threading
@@ -19,10 +20,10 @@ TOKEN = "0123456789abcdef0123"
 SYLLABLES = "al berg dorf en feld gar hau in kir lin mühl neu ober rhein see tal wald".split()
 
 
-def start_server():
+def start_server(**settings):
     server = subprocess.Popen(
         [os.environ["PROGRAM"], "--listen", f"127.0.0.1:{PORT}"],
-        env={**os.environ, "MAP_TOKENS": f"test:{TOKEN}"},
+        env={**os.environ, "MAP_TOKENS": f"test:{TOKEN}", **settings},
         stdout=subprocess.PIPE,
     )
     assert server.stdout.readline().startswith(b"listening")
@@ -160,6 +161,17 @@ def check_limits():
     assert "version" in update(["DROP_TOWN big"])
 
 
+def check_full_memory(lines):
+    """Adds to the map until there's no room, which mustn't disturb an entry or stop a removal."""
+    assert update(lines[:TOWNS + 1_000]) == {"version": 1}
+    display = Client()
+    before = display.send("OPEN 100")
+    replies = (update(lines[at:at + 1_000]) for at in range(TOWNS + 1_000, len(lines), 1_000))
+    assert next(reply for reply in replies if "error" in reply) == {"error": "not_saved"}
+    assert display.send("SCROLL 0") == before
+    assert "version" in update(["DROP_TOWN 7"])
+
+
 def main():
     lines, streets = make_country()
     updates = list(full_updates(lines))
@@ -181,6 +193,11 @@ def main():
         server = start_server()
         print(f"restarting: {time.monotonic() - began:.1f} s")
         check_whole_map(streets)
+        stop_server(server)
+
+        shutil.rmtree("data")
+        server = start_server(STET_MEMORY="150M")
+        check_full_memory(lines)
         stop_server(server)
     finally:
         server.kill()
