@@ -15,3 +15,16 @@ SPEC.md leaves these open. Each says what the program does for now.
 5. Taking a forced completion never loses a destination.
 6. A map update never changes an entry that I've begun.
 7. A map update happens whole or not at all, and one that was confirmed survives a crash.
+
+## Other rules
+- The list is in order of the main names of town, street and house, with numbers compared by value. It keeps that order when a row shows an alternate name.
+- Typing moves the window to the top of the list. Changing the field doesn't move it.
+- A change of field isn't a step that backspace undoes. Backspace returns to the field in which the character was typed.
+- A typed character that the knob lacks is folded as names are, so Ü types u, ß types ss in one step, and a hyphen types a space.
+- Apostrophes are left out of names, and any other run of punctuation is one space. So a typed apostrophe, or a second space, is refused.
+- The same abbreviations apply to every town and street, whatever its language, so St Albans is also found as Sankt Albans. Houses aren't abbreviated.
+- Two houses of a street can't have the same main name, apart from case. Towns and streets are told apart by id alone, so two may have the same name.
+- Dropping a town or a street that isn't on the map does nothing, and isn't an error.
+- Updates from several suppliers apply in the order in which they commit, and the later one wins.
+- When memory is short, an update that adds or replaces anything gets `not_saved`, and one that only drops things is let through. One that runs out of memory anyway has its connection reset.
+- An entry lasts as long as its connection, which is closed after an hour of silence, an unknown command or a line that's too long.

@@ -1,2 +1,79 @@
 # Dashboard Destination Speller
-An address lookup server for a car's display. SPEC.md says what it's for.
+An address lookup server for a car's display, over TCP. The driver enters a town, a street and a house number in any order, one character at a time. After each key the server says which characters can come next, what completion is forced, and which destinations are in the window. The map is saved on disk, and can be updated while people type.
+
+## Running it
+    stet build
+    MAP_TOKENS=maps:a-long-random-token tmp/main --listen 127.0.0.1:9000 --data data
+
+`MAP_TOKENS` has the comma-separated `name:token` pairs that may update the map. Without it, nobody may. Lookups need no token, and nothing is encrypted, so listen only on a network that you trust.
+
+In another bash, load a small map and type "Mue":
+
+    exec 3<>/dev/tcp/127.0.0.1/9000
+    ask() { echo "$1" >&3; read -r reply <&3; echo "$reply"; }
+    ask 'UPDATE a-long-random-token'
+    ask 'TOWN {"id":"m","names":["München","Munich"]}'
+    ask 'STREET {"town":"m","id":"1","names":["Marienplatz"],"houses":[["1"],["8","Rathaus"]]}'
+    ask COMMIT
+    ask 'OPEN 1'; ask 'TYPE M'; ask 'TYPE u'; ask 'TYPE e'
+
+The last reply is this screen, on one line:
+
+    {"version":1,"field":"town","typed":{"town":"mue","street":"","number":""},
+     "next":"n","completion":"nchen$","count":2,"top":0,
+     "rows":[{"town":"München","street":"Marienplatz","number":"1","id":["m","1","1"]}]}
+
+## The protocol
+A request is one line of UTF-8, and its reply is one line of JSON. An error is `{"error":"word"}`, and src/rejection.stet explains the words that aren't below.
+
+### Entering an address
+| Request | What it does |
+|-|-|
+| `OPEN rows` | Begins a new entry on the latest map, in the town field, with a window of 1 to 100 rows |
+| `FIELD town`, `FIELD street`, `FIELD number` | Chooses the field to type in |
+| `TYPE c` | Types one character, which may be a space. The error is `not_offered` if no destination would be left |
+| `COMPLETE` | Types the forced completion, or is `nothing_to_complete` |
+| `BACK` | Undoes the latest `TYPE` or `COMPLETE`, restoring the field, the list and the position, or is `nothing_to_undo` |
+| `SCROLL n`, `GOTO n` | Moves the window by n rows, or to position n. It stops at the ends of the list |
+| `STATUS` | Replies with the latest map's `version` and its number of `towns` |
+
+All but `STATUS` reply with a screen. A request that's refused changes nothing.
+- `next` has the characters that can come next in `field`, and `completion` has those that have to.
+- The characters are lower-case letters without accents, digits, the space, and `$`, which means "that's the whole name". So `1` finds houses 1 and 12, and `1$` only house 1.
+- `count` is the number of destinations that remain, and `rows` shows them from position `top`, counting from 0.
+- A row has the names that fit what was typed. Its `id` is the town's id, the street's id and the house's main name.
+
+A name is found by its start, with or without abbreviations (Abbey Rd, Saint Albans, Hauptstr.), and with an umlaut dropped or written out (Koln, Koeln).
+
+### Updating the map
+`UPDATE token` begins an update, and these lines follow. Each is answered by `{"staged":n}`, so keep reading while you send.
+
+| Request | What it does |
+|-|-|
+| `TOWN {"id":…,"names":[…]}` | Adds a town, or renames it. In each list of names, the main one is first |
+| `STREET {"town":…,"id":…,"names":[…],"houses":[[…],…]}` | Adds a street, or replaces it and all its houses. A house is a list of names |
+| `DROP_TOWN town`, `DROP_STREET town street` | Removes one by its id, with all that's in it |
+| `COMMIT` | Makes the changes in order, and replies `{"version":n}` once they're on disk |
+
+An error discards the update and closes the connection, and closing it yourself abandons the update. After `maybe_saved`, or no reply, it may have been committed, and you can send it again.
+
+### Limits
+A line may have 256 bytes, or 1 MiB in an update. An update may have 16 MiB, so send a large map in several. An id is 1 to 64 printable ASCII characters with no space. A town, a street or a house may have 64 names of 200 bytes, and a name 1,024 spellings.
+
+With five million destinations, a typical key takes 1 to 2 ms. The slowest take about 100 ms, when a house number comes before any town. That map needs about 700 MB while it's being updated, and loads in 2 s at startup.
+
+## What's proved
+These hold of an entry, for any map and any run of keys. A destination *remains* if its town, street and house each have a spelling that begins with what was typed.
+- A character is offered exactly when typing it would leave a destination, and an offered character is always accepted.
+- The count is the number of destinations that remain, and the window is the right part of their list. Each house of the map is in that list once, however many of its names fit.
+- After a character is typed, and any scrolling or change of field, one backspace restores the entry exactly.
+- Taking a completion leaves the same destinations in the same order.
+- No key changes which map an entry is on, and a key that's refused changes nothing.
+
+The rest is only tested. That includes which spellings a name gets, that a completion is as long as it can be, the order of the list, that updates build the right map with no house in it twice, the parsing of requests and the writing of screens, and tokens. It also includes that an update leaves open entries alone, happens whole or not at all, and survives a crash once it's confirmed. test/country.py runs the built server on five million destinations, at the limits on an update, and out of memory.
+
+## How it's built
+- **letters**, **spellings** and **label** turn names into what can be typed. The abbreviations are a table in spellings.stet.
+- **atlas** is one unchanging version of the map. **search** and **choices** look through it, and **entry** keeps a driver's place.
+- **update** turns a supplier's changes into edits, and **state** saves them.
+- **talk** and **supplier** handle a connection, with **protocol** for requests and **screen** for replies.
