@@ -58,6 +58,7 @@ pub fn Entry.new(atlas: Frozen<Atlas>, rows: Rows) -> Entry {
 
 pub fn Entry.window(self) -> List<Destination> {
   claim identical(result, search.part_of(matches(@atlas.value, @view.query), @view.top, @rows))
+  claim every destination in result { destination.fits(@view.query) }
 
   search.window(@atlas.value, @view.query, @view.top, @rows)
 }

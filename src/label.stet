@@ -11,26 +11,89 @@ pub type Name = Text where it.size <= max_name_size
 // The main name comes first, and then any alternates.
 pub type Names = List<Name> where 1 <= it.size <= max_names
 
-// `letters` ends with the end mark, and `name` is a position in the label's names.
-pub data Spelling { letters: List<Char>, name: Size }
+// One way to type the name that's at position `name` in a label's names.
+pub data Spelling { letters: Letters, name: Size }
+
+// They end with the end mark, and have no other.
+pub type Letters = List<Char> where it.size >= 2 and it.find(letters.end_mark) == it.size - 1
 
 pub type Label {
   pub readonly names: Names,
   pub readonly spellings: List<Spelling>,
   pub readonly sort_key: Text,
 } where spellings.size > 0
+  // Each spelling points at one of the label's names.
+  claim every spelling in @spellings { spelling.name < @names.size }
 
-pub fn Label.of_place(names: Names) -> Label { spell(names, spellings.of_place) }
+pub fn Label.of_place(names: Names) -> Label {
+  claim if succeeds { result.names == names }
 
-pub fn Label.of_house(names: Names) -> Label { spell(names, name => spellings.of_house(name)) }
+  spell(names, spellings.of_place)
+}
+
+pub fn Label.of_house(names: Names) -> Label {
+  claim if succeeds { result.names == names }
+
+  spell(names, name => spellings.of_house(name))
+}
+
+spec fn Spelling.spells(self, text: Str) -> Bool {
+  @letters == text.chars.remaining() + [letters.end_mark]
+}
 
 fn spell(names: Names, spellings_of: fn(Str) -> List<Text> fails Rejection) -> Label {
+  claim if succeeds { result.names == names }
+
+  // No spelling of any name is left out.
+  claim if succeeds {
+    every name in names {
+      every text in spellings_of(name) {
+        any spelling in result.spellings { spelling.spells(text) }
+      }
+    }
+  }
+
+  // Each spelling is one of the name that it points at.
+  claim if succeeds {
+    every spelling in result.spellings {
+      any text in spellings_of(names[spelling.name]) { spelling.spells(text) }
+    }
+  }
+
   var found = List<Spelling>(), seen = Set<Text>()
   for at, name in names {
-    for text in spellings_of(name) {
+    invariant every text in seen {
+      any spelling in found { spelling.spells(text) }
+    }
+
+    invariant every earlier in names[..at] {
+      every text in spellings_of(earlier) { seen.has(text) }
+    }
+
+    invariant every spelling in found {
+      spelling.name < at
+        and any text in spellings_of(names[spelling.name]) { spelling.spells(text) }
+    }
+
+    texts = spellings_of(name)
+    for done, text in texts {
+      invariant every each in seen {
+        any spelling in found { spelling.spells(each) }
+      }
+
+      invariant every each in texts[..done] { seen.has(each) }
+      invariant every earlier in names[..at] {
+        every each in spellings_of(earlier) { seen.has(each) }
+      }
+
+      invariant every spelling in found {
+        spelling.name <= at
+          and any each in spellings_of(names[spelling.name]) { spelling.spells(each) }
+      }
+
       if text.is_empty() { fail Rejection.unspellable_name }
       if seen.add(text) {
-        found.push(Spelling { letters: "{text}{letters.end_mark}".char_list(), name: at })
+        found.push(Spelling { letters: Letters(text.char_list() + [letters.end_mark]), name: at })
       }
     }
   }
@@ -61,9 +124,21 @@ pub fn Label.fits(self, typed: [Char]) -> Bool {
   typed.is_empty() or @spellings.any(spelling => spelling.letters.starts_with(typed))
 }
 
+// True if this is the name of the first spelling that begins with what was typed.
+pub spec fn Label.is_shown_as(self, name: Str, typed: [Char]) -> Bool {
+  any at, spelling in @spellings {
+    typed.is_prefix_of(spelling.letters)
+      and name == @names[spelling.name]
+      and every earlier in @spellings[..at] { not typed.is_prefix_of(earlier.letters) }
+  }
+}
+
 // Returns the name to show, which is the first that fits what was typed.
 pub fn Label.name_for(self, typed: [Char]) -> Str {
   from self
+  proved require @begins_with(typed)
+  claim @is_shown_as(result, typed)
+  claim never panics
 
   spelling = @spellings.first_where(each => each.letters.starts_with(typed))
     else panic("only a label that fits is shown")

@@ -23,3 +23,13 @@ test "names sort without their accents, and numbers by their value" {
   names = ["2", "9", "9a", "10", "10-2", "10-11", "100", "Aue", "Äußere", "Az", "B 9", "B 12", "Ba"]
   expect names.reversed().sorted_by(name => sort_key(name)) == names
 }
+
+test "a spelling has one end mark, which comes last" {
+  expect Letters.of("a$".char_list()) is not none
+  expect Letters.of(each("", "$", "a", "$a", "a$$", "a$b$").char_list()) is none
+}
+
+test "any name is either refused, or can be typed to its end as it folds" (names: Names) {
+  label = Label.of_place(names) catch _ { return }
+  for name in names { expect label.fits("{letters.fold_name(name)}$".char_list()) }
+}

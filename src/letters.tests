@@ -28,3 +28,8 @@ test "a name never folds to the end mark, and folding it again changes nothing" 
   expect not folded.char_list().has(end_mark)
   expect fold_name(folded) == folded
 }
+
+// Random names seldom have these, and each decomposes to the end mark.
+test "no form of the dollar sign folds to the end mark" {
+  expect fold_name("a{each('$', '﹩', '＄')}b") == "a b"
+}

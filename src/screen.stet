@@ -39,6 +39,9 @@ pub fn of(entry: Entry) -> Screen {
 }
 
 fn row_for(destination: Destination, query: Query) -> Row {
+  proved require destination.fits(query)
+  claim never panics
+
   Destination { town, street, house } = destination
   Row {
     town: town.label.name_for(query.town),

@@ -37,6 +37,12 @@ pub spec fn Query.extends(self, shorter: Query, field: Field, letters: [Char]) -
 
 // ## What a search should find
 
+pub spec fn Destination.fits(self, query: Query) -> Bool {
+  @town.label.begins_with(query.town)
+    and @street.label.begins_with(query.street)
+    and @house.begins_with(query.number)
+}
+
 // Every destination that fits the query, once each and in the atlas's order.
 pub spec fn matches(atlas: Atlas, query: Query) -> [Destination] {
   atlas.towns.flat_map(town => matches_in_town(town, query))
