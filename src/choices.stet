@@ -2,16 +2,19 @@
 part proofs/choices
 
 import ./atlas { Atlas, Street, Town }
-import ./label { Label }
+import ./label { Label, Letters }
 import ./search { Field, matches, Query }
 
-// `next` is in order. `completion` is the longest run of letters that every remaining spelling
-// goes on with, so it's empty unless there's just one next letter.
+// `next` has the letters that can come next, and `completion` has those that have to.
 pub data Choices { next: List<Char>, completion: List<Char> }
 
 pub spec fn Choices.are_right(self, atlas: Atlas, query: Query, field: Field) -> Bool {
   @offers_exactly_useful_letters(atlas, query, field)
     and @completion_loses_nothing(atlas, query, field)
+    and @completion_is_all_that_is_forced(atlas, query, field)
+    and @next.is_sorted()
+    and @next.all_distinct(letter => letter)
+    and @completion.is_empty() == (@next.size != 1)
 }
 
 // A letter is offered if typing it would leave a destination, and only then.
@@ -44,6 +47,33 @@ pub spec fn Choices.completion_loses_nothing(
   }
 }
 
+// The completion is forced, and nothing longer is.
+pub spec fn Choices.completion_is_all_that_is_forced(
+  self,
+  atlas: Atlas,
+  query: Query,
+  field: Field,
+) -> Bool {
+  every letters: List<Char> {
+    letters.is_prefix_of(@completion)
+      == (letters.is_empty() or is_forced(atlas, query, field, letters))
+  }
+}
+
+// True if these letters lead to a destination, and nothing that turns off from them does.
+pub spec fn is_forced(atlas: Atlas, query: Query, field: Field, letters: [Char]) -> Bool {
+  leads_on(atlas, query, field, letters) and every other: List<Char> {
+    if leads_on(atlas, query, field, other) {
+      letters.is_prefix_of(other) or other.is_prefix_of(letters)
+    }
+  }
+}
+
+// True if a destination would be left after these letters were typed.
+pub spec fn leads_on(atlas: Atlas, query: Query, field: Field, letters: [Char]) -> Bool {
+  any town in atlas.towns { town_leads_on(town.value, query, field, letters) }
+}
+
 pub fn find(atlas: Atlas, query: Query, field: Field) -> Choices {
   claim result.are_right(atlas, query, field)
 
@@ -55,10 +85,12 @@ pub fn find(atlas: Atlas, query: Query, field: Field) -> Choices {
     }
 
     invariant every letters: List<Char> {
-      if endings.allows(letters) {
-        every each in atlas.towns[..at] { town_is_kept(each.value, query, field, letters) }
-      }
+      endings.allows(letters)
+        == every each in atlas.towns[..at] { town_is_kept(each.value, query, field, letters) }
     }
+
+    invariant (endings.common is not none)
+      == any each in atlas.towns[..at] { town_leads_on(each.value, query, field, []) }
 
     endings.add_town(town.value, query, field)
   }
@@ -84,6 +116,17 @@ pub fn find(atlas: Atlas, query: Query, field: Field) -> Choices {
     same_when_kept(atlas, query, field, choices.completion, longer)
   }
 
+  prove every letters: List<Char> {
+    letters.is_prefix_of(choices.completion)
+      == (letters.is_empty() or is_forced(atlas, query, field, letters))
+  } by {
+    forced_when_kept(atlas, query, field, letters)
+    prove seen.allows(letters) == is_kept(atlas, query, field, letters)
+  }
+
+  prove choices.next.all_distinct(letter => letter)
+  proof only_letter_is_forced(atlas, query, field, choices)
+
   choices
 }
 
@@ -98,10 +141,11 @@ fn Endings.add_town(edit self, town: Town, query: Query, field: Field) {
   }
 
   claim every letters: List<Char> {
-    if @allows(letters) {
-      (old self).allows(letters) and town_is_kept(town, query, field, letters)
-    }
+    @allows(letters) == ((old self).allows(letters) and town_is_kept(town, query, field, letters))
   }
+
+  claim (@common is not none)
+    == ((old @common) is not none or town_leads_on(town, query, field, []))
 
   if not town.label.fits(query.town) { return }
   if field is not :town {
@@ -120,10 +164,12 @@ fn Endings.add_street(edit self, street: Street, query: Query, field: Field) {
   }
 
   claim every letters: List<Char> {
-    if @allows(letters) {
-      (old self).allows(letters) and street_is_kept(street, query, field, letters)
-    }
+    @allows(letters)
+      == ((old self).allows(letters) and street_is_kept(street, query, field, letters))
   }
+
+  claim (@common is not none)
+    == ((old @common) is not none or street_leads_on(street, query, field, []))
 
   if field is :street {
     if has_destination(street, query) { @add_label(street.label, query.street) }
@@ -144,10 +190,10 @@ fn Endings.add_label(edit self, label: Label, typed: [Char]) {
   }
 
   claim every letters: List<Char> {
-    if @allows(letters) {
-      (old self).allows(letters) and label_is_kept(label, typed, letters)
-    }
+    @allows(letters) == ((old self).allows(letters) and label_is_kept(label, typed, letters))
   }
+
+  claim (@common is not none) == ((old @common) is not none or label.begins_with(typed))
 
   for spelling in label.spellings {
     if spelling.letters.starts_with(typed) { @add(spelling.letters[typed.size..]) }
@@ -160,8 +206,10 @@ fn Endings.add(edit self, ending: [Char]) {
   }
 
   claim every letters: List<Char> {
-    if @allows(letters) { (old self).allows(letters) and letters.is_prefix_of(ending) }
+    @allows(letters) == ((old self).allows(letters) and letters.is_prefix_of(ending))
   }
+
+  claim @common is not none
 
   if ending.first() is some(letter) { @firsts.add(letter) }
   if edit @common is some(common) {
@@ -173,6 +221,7 @@ fn Endings.add(edit self, ending: [Char]) {
 
 fn common_prefix_size(a: [Char], b: [Char]) -> Size {
   claim result <= a.size and a[..result].is_prefix_of(b)
+  claim result == a.size or result == b.size or a[result] != b[result]
 
   var size = 0
   while size < a.size and size < b.size and a[size] == b[size] { size += 1 }

@@ -1,5 +1,6 @@
 // Why the choices are right. Some letters *lead on* in a town or a street if it has a destination
-// that would still fit after they were typed. It's *kept* if all those that fit now would.
+// that would still fit after they were typed. It's *kept* if all those that fit now would, by
+// every spelling that fits now.
 part of choices
 
 // True if every ending that has been seen begins with these letters.
@@ -34,19 +35,25 @@ spec fn town_leads_on(town: Town, query: Query, field: Field, letters: [Char]) -
 }
 
 spec fn label_is_kept(label: Label, typed: [Char], letters: [Char]) -> Bool {
-  not label.begins_with(typed) or label.begins_with(typed + letters)
+  every spelling in label.spellings {
+    if typed.is_prefix_of(spelling.letters) { (typed + letters).is_prefix_of(spelling.letters) }
+  }
 }
 
 spec fn street_is_kept(street: Street, query: Query, field: Field, letters: [Char]) -> Bool {
   if not street_reaches(street, query.street, query.number) { return true }
-  if field is :street { return street.label.begins_with(query.street + letters) }
+  if field is :street { return label_is_kept(street.label, query.street, letters) }
   every house in street.houses { label_is_kept(house.value, query.number, letters) }
 }
 
 spec fn town_is_kept(town: Town, query: Query, field: Field, letters: [Char]) -> Bool {
   if not town_reaches(town, query.town, query.street, query.number) { return true }
-  if field is :town { return town.label.begins_with(query.town + letters) }
+  if field is :town { return label_is_kept(town.label.value, query.town, letters) }
   every street in town.streets { street_is_kept(street.value, query, field, letters) }
+}
+
+spec fn is_kept(atlas: Atlas, query: Query, field: Field, letters: [Char]) -> Bool {
+  every town in atlas.towns { town_is_kept(town.value, query, field, letters) }
 }
 
 // Typing more never makes a label fit.
@@ -68,8 +75,7 @@ proof fn finds_when_leading_on(
   longer: Query,
 ) {
   require longer.extends(query, field, letters)
-  claim (matches(atlas, longer).size > 0)
-    == any town in atlas.towns { town_leads_on(town.value, query, field, letters) }
+  claim (matches(atlas, longer).size > 0) == leads_on(atlas, query, field, letters)
 
   prove every town in atlas.towns {
     (search.matches_in_town(town, longer).size > 0)
@@ -129,13 +135,160 @@ proof fn town_is_same(
 }
 
 proof fn same_when_kept(atlas: Atlas, query: Query, field: Field, letters: [Char], longer: Query) {
-  require longer.extends(query, field, letters),
-    every town in atlas.towns { town_is_kept(town.value, query, field, letters) }
+  require longer.extends(query, field, letters), is_kept(atlas, query, field, letters)
   claim identical(matches(atlas, longer), matches(atlas, query))
 
   prove every town in atlas.towns {
     identical(search.matches_in_town(town, longer), search.matches_in_town(town, query))
   } by {
     town_is_same(town, query, field, letters, longer)
+  }
+}
+
+// ## Why the completion is all that's forced
+
+// True if `whole` is a spelling of the field, for a destination that fits in the other two.
+spec fn is_whole(atlas: Atlas, query: Query, field: Field, whole: [Char]) -> Bool {
+  any town in atlas.towns { town_has_whole(town.value, query, field, whole) }
+}
+
+spec fn town_has_whole(town: Town, query: Query, field: Field, whole: [Char]) -> Bool {
+  (if field is :town {
+    is_spelled(town.label.value, whole)
+  } else {
+    town.label.begins_with(query.town)
+  })
+    and any street in town.streets {
+      (if field is :street {
+        is_spelled(street.label, whole)
+      } else {
+        street.label.begins_with(query.street)
+      })
+        and any house in street.houses {
+          if field is :number {
+            is_spelled(house.value, whole)
+          } else {
+            house.begins_with(query.number)
+          }
+        }
+    }
+}
+
+spec fn is_spelled(label: Label, whole: [Char]) -> Bool {
+  any spelling in label.spellings { spelling.letters == whole }
+}
+
+proof fn begins_a_whole(label: Label, typed: [Char]) {
+  claim label.begins_with(typed)
+    == any whole: Letters { is_spelled(label, whole) and typed.is_prefix_of(whole) }
+
+  prove every spelling in label.spellings { is_spelled(label, spelling.letters) }
+}
+
+proof fn town_leads_to_a_whole(town: Town, query: Query, field: Field, letters: [Char]) {
+  claim town_leads_on(town, query, field, letters) == any whole: Letters {
+    town_has_whole(town, query, field, whole) and (query.typed(field) + letters).is_prefix_of(whole)
+  } by {
+    cases field
+  }
+
+  typed = query.typed(field) + letters
+  if field is :town {
+    begins_a_whole(town.label.value, typed)
+  } else if town.streets.first_where(each => street_leads_on(each.value, query, field, letters))
+      is some(street) {
+    if field is :street {
+      begins_a_whole(street.label, typed)
+    } else if street.houses.first_where(each => each.begins_with(typed)) is some(house) {
+      begins_a_whole(house.value, typed)
+    }
+  }
+}
+
+proof fn leads_to_a_whole(atlas: Atlas, query: Query, field: Field, letters: [Char]) {
+  claim leads_on(atlas, query, field, letters) == any whole: Letters {
+    is_whole(atlas, query, field, whole) and (query.typed(field) + letters).is_prefix_of(whole)
+  }
+
+  if atlas.towns.first_where(each => town_leads_on(each.value, query, field, letters))
+      is some(town) {
+    town_leads_to_a_whole(town.value, query, field, letters)
+  }
+}
+
+proof fn keeps_each_whole(atlas: Atlas, query: Query, field: Field, letters: [Char]) {
+  claim is_kept(atlas, query, field, letters) == every whole: Letters {
+    if is_whole(atlas, query, field, whole) and query.typed(field).is_prefix_of(whole) {
+      (query.typed(field) + letters).is_prefix_of(whole)
+    }
+  } by {
+    cases field
+  }
+}
+
+// This is what the end mark is for.
+proof fn no_spelling_begins_another(a: Letters, b: Letters) {
+  claim if a.is_prefix_of(b) { a == b }
+}
+
+proof fn forced_when_kept(atlas: Atlas, query: Query, field: Field, letters: [Char]) {
+  claim is_forced(atlas, query, field, letters)
+    == (leads_on(atlas, query, field, []) and is_kept(atlas, query, field, letters))
+
+  typed = query.typed(field)
+  leads_to_a_whole(atlas, query, field, [])
+  leads_to_a_whole(atlas, query, field, letters)
+  keeps_each_whole(atlas, query, field, letters)
+  if is_kept(atlas, query, field, letters) {
+    prove every other: List<Char> {
+      if leads_on(atlas, query, field, other) {
+        letters.is_prefix_of(other) or other.is_prefix_of(letters)
+      }
+    } by {
+      leads_to_a_whole(atlas, query, field, other)
+    }
+  } else if is_forced(atlas, query, field, letters) {
+    prove every whole: Letters {
+      if is_whole(atlas, query, field, whole) and typed.is_prefix_of(whole) {
+        (typed + letters).is_prefix_of(whole)
+      }
+    } by {
+      leads_to_a_whole(atlas, query, field, whole[typed.size..])
+      prove leads_on(atlas, query, field, whole[typed.size..])
+      prove letters.is_prefix_of(whole[typed.size..]) or whole[typed.size..].is_prefix_of(letters)
+      prove every other: Letters {
+        if whole.is_prefix_of(other) { whole == other }
+      } by {
+        no_spelling_begins_another(whole, other)
+      }
+    }
+  }
+}
+
+proof fn only_letter_is_forced(atlas: Atlas, query: Query, field: Field, choices: Choices) {
+  require every letter: Char {
+    choices.next.has(letter) == leads_on(atlas, query, field, [letter])
+  }
+
+  require choices.next.all_distinct(letter => letter)
+  require choices.completion_is_all_that_is_forced(atlas, query, field)
+  claim choices.completion.is_empty() == (choices.next.size != 1)
+
+  if choices.next is [only] {
+    prove every other: List<Char> {
+      if other.size > 0 and leads_on(atlas, query, field, other) { other[0] == only }
+    } by {
+      leads_to_a_whole(atlas, query, field, other)
+      leads_to_a_whole(atlas, query, field, [other[0]])
+      prove choices.next.has(other[0])
+    }
+
+    prove is_forced(atlas, query, field, [only])
+  } else if choices.completion.first() is some(first) {
+    prove is_forced(atlas, query, field, [first])
+    prove choices.next.has(first)
+    prove every letter in choices.next {
+      leads_on(atlas, query, field, [letter]) and letter == first
+    }
   }
 }
