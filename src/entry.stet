@@ -28,6 +28,11 @@ spec fn View.is_right(self, atlas: Atlas, rows: Int) -> Bool {
     and @top <= max(@count - rows, 0)
 }
 
+// True if this is `before` with its window at `top`, or at the end of the list that's nearest.
+spec fn View.is_scrolled(self, before: View, top: Int, rows: Int) -> Bool {
+  identical(self, View { ..before, top: @top }) and @top == max(min(top, @count - rows), 0)
+}
+
 // `earlier` has a view for each time that letters were typed, so the map's names limit its size.
 pub type Entry {
   pub readonly atlas: Frozen<Atlas>,
@@ -42,7 +47,19 @@ pub type Entry {
   // An entry stays on its version of the map.
   claim every method { identical(@atlas, old @atlas) and @rows == old @rows }
 
+// An entry begins in the town field, at the top of the list, with nothing typed or to undo.
+pub spec fn Entry.is_new(self, atlas: Frozen<Atlas>, rows: Int) -> Bool {
+  identical(@atlas, atlas)
+    and @rows == rows
+    and @earlier.is_empty()
+    and @view.query == Query {}
+    and @view.field is :town
+    and @view.top == 0
+}
+
 pub fn Entry.new(atlas: Frozen<Atlas>, rows: Rows) -> Entry {
+  claim result.is_new(atlas, rows)
+
   query = Query {}
   count = search.count(atlas.value, query)
   view = View {
@@ -73,13 +90,40 @@ pub fn Entry.press(edit self, key: Key) {
 
   claim if succeeds and key is :type_character(_) | :complete { @view.count > 0 }
 
+  // Any other character is typed as it folds, and is refused only if that would leave nothing.
+  claim if key is :type_character(character) and not (old @view.choices.next).has(character) {
+    if character == letters.end_mark {
+      fails :not_offered
+    } else if letters.for_character(character) returns folded {
+      if folded.size > 0
+          and choices.leads_on(@atlas.value, old @view.query, old @view.field, folded) {
+        succeeds and @view.query.extends(old @view.query, old @view.field, folded)
+      } else {
+        fails :not_offered
+      }
+    }
+  }
+
+  // A completion is accepted whenever there is one, and it's what gets typed.
+  claim if key is :complete {
+    if (old @view.choices.completion).is_empty() {
+      fails :nothing_to_complete
+    } else {
+      succeeds
+        and @view.query.extends(old @view.query, old @view.field, old @view.choices.completion)
+    }
+  }
+
   // Taking a completion loses no destination.
   claim if key is :complete {
     identical(matches(@atlas.value, @view.query), matches(@atlas.value, old @view.query))
   }
 
   // Typing remembers the view, only a backspace forgets it, and that brings it back exactly.
-  claim if key is :back { succeeds == (old @earlier.size > 0) }
+  claim if key is :back {
+    if old @earlier.size > 0 { succeeds } else { fails :nothing_to_undo }
+  }
+
   claim if succeeds {
     match key {
       :type_character(_) | :complete => identical(@earlier, old @earlier + [old @view])
@@ -87,6 +131,15 @@ pub fn Entry.press(edit self, key: Key) {
       :focus(_) | :scroll_by(_) | :scroll_to(_) =>
         identical(@earlier, old @earlier) and @view.query == old @view.query
     }
+  }
+
+  // Where each key leaves the field and the window.
+  claim match key {
+    :type_character(_) | :complete => fails or (@view.field == old @view.field and @view.top == 0)
+    :back => true
+    :focus(field) => succeeds and @view.field == field and @view.top == old @view.top
+    :scroll_by(rows) => succeeds and @view.is_scrolled(old @view, old @view.top + rows, @rows)
+    :scroll_to(position) => succeeds and @view.is_scrolled(old @view, position, @rows)
   }
 
   match key {
@@ -110,7 +163,7 @@ fn Entry.last_top(self) -> Int { max(@view.count - @rows, 0) }
 // A keyboard may send a character that the knob doesn't have, such as Ü for u, or ß for ss.
 fn Entry.letters_for(self, character: Char) -> List<Char> {
   if @view.choices.next.has(character) or character == letters.end_mark { return [character] }
-  letters.fold("{character}").char_list()
+  letters.for_character(character)
 }
 
 fn Entry.type_letters(edit self, typed: [Char]) {
@@ -118,6 +171,7 @@ fn Entry.type_letters(edit self, typed: [Char]) {
   field = @view.field
   query = @view.query.extended(field, typed)
   count = search.count(@atlas.value, query)
+  proof choices.finds_when_leading_on(@atlas.value, @view.query, field, typed, query)
   if count == 0 { fail Refusal.not_offered }
 
   @earlier.push(@view)

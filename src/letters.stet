@@ -9,6 +9,9 @@ pub const end_mark = '$'
 // Folds a whole name, leaving one space between its words.
 pub fn fold_name(name: Str) -> Text { fold(name).words().list().join(" ") }
 
+// Returns the letters that a keyboard's character types.
+pub fn for_character(character: Char) -> List<Char> { fold("{character}").char_list() }
+
 // Folds text, leaving a space for each character that separates words.
 pub fn fold(text: Str) -> Text {
   var folded = ""

@@ -67,7 +67,7 @@ proof fn street_has_matches(town: Frozen<Town>, street: Frozen<Street>, query: Q
     == street_reaches(street.value, query.street, query.number)
 }
 
-proof fn finds_when_leading_on(
+pub proof fn finds_when_leading_on(
   atlas: Atlas,
   query: Query,
   field: Field,
