@@ -116,6 +116,22 @@ pub spec fn Label.begins_with(self, typed: [Char]) -> Bool {
   any spelling in @spellings { typed.is_prefix_of(spelling.letters) }
 }
 
+// Once the end mark has been typed, a label fits only if that's the whole of one of its spellings.
+pub proof fn end_mark_ends_the_name(label: Label, typed: [Char]) {
+  require typed.has(letters.end_mark)
+  claim label.begins_with(typed) == any spelling in label.spellings { spelling.letters == typed }
+}
+
+// Until then there's a letter to go on with, so no name is a dead end.
+pub proof fn name_goes_on_to_its_end_mark(label: Label, typed: [Char]) {
+  require label.begins_with(typed), not typed.has(letters.end_mark)
+  claim any letter: Char { label.begins_with(typed + [letter]) }
+
+  if label.spellings.first_where(each => typed.is_prefix_of(each.letters)) is some(spelling) {
+    prove label.begins_with(typed + [spelling.letters[typed.size]])
+  }
+}
+
 // Returns whether some spelling begins with what was typed.
 pub fn Label.fits(self, typed: [Char]) -> Bool {
   claim result == @begins_with(typed)

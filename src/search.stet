@@ -1,5 +1,7 @@
 // Finds the destinations that fit what has been typed. It walks the destinations, and not their
 // names, so one that fits in several ways is still met once.
+part proofs/search
+
 import ./atlas { Atlas, Street, Town }
 import ./label { Label }
 
@@ -41,6 +43,23 @@ pub spec fn Destination.fits(self, query: Query) -> Bool {
   @town.label.begins_with(query.town)
     and @street.label.begins_with(query.street)
     and @house.begins_with(query.number)
+}
+
+pub spec fn Destination.is_on(self, atlas: Atlas) -> Bool {
+  atlas.towns.has(@town) and @town.streets.has(@street) and @street.houses.has(@house)
+}
+
+// The list has every destination on the map that fits, and nothing else.
+pub proof fn matches_are_those_that_fit(atlas: Atlas, query: Query, destination: Destination) {
+  claim matches(atlas, query).has(destination)
+    == (destination.is_on(atlas) and destination.fits(query))
+
+  prove every town in atlas.towns {
+    matches_in_town(town, query).has(destination)
+      == (destination.is_in(town) and destination.fits(query))
+  } by {
+    town_matches_fit(town, query, destination)
+  }
 }
 
 // Every destination that fits the query, once each and in the atlas's order.

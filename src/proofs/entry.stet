@@ -1,4 +1,5 @@
-// The rule for backspace, as a driver meets it. Nothing calls this: it's here to be proved.
+// Rules about runs of keys, as a driver meets them. The server doesn't call these: they're here to
+// be proved.
 part of entry
 
 // If a character is accepted, then however the driver scrolls or changes fields afterward, one
@@ -13,4 +14,69 @@ pub fn backspace_undoes_typing(before: Entry, character: Char, glances: [Key]) -
 
   entry.press(:back)
   proof_only(identical(entry, before))
+}
+
+// Any destination on the map can be typed to its end, by any of its spellings and with the fields
+// in any order. Each letter is offered and accepted, and the destination is still in the list.
+pub fn destination_can_be_typed(
+  atlas: Frozen<Atlas>,
+  rows: Rows,
+  destination: Destination,
+  address: Query,
+  fields: [Field],
+) -> ProofOnly<Bool> {
+  proved require destination.is_on(atlas) and destination.fits(address)
+  claim succeeds and result
+
+  var entry = Entry(atlas, rows)
+  for at, field in fields {
+    invariant identical(entry.atlas, atlas) and is_on_the_way(entry.view.query, address)
+    invariant every done in fields[..at] { entry.view.query.typed(done) == address.typed(done) }
+
+    entry.press(:focus(field))
+    finish_field(edit entry, destination, address)
+  }
+
+  proof remains_on_the_way(atlas.value, entry.view.query, destination, address)
+  proof_only(
+    matches(atlas.value, entry.view.query).has(destination)
+      and every field in fields { entry.view.query.typed(field) == address.typed(field) }
+  )
+}
+
+// Types the rest of the field with the knob, which can only choose a letter that's offered.
+fn finish_field(edit entry: Entry, destination: Destination, address: Query) {
+  proved require destination.is_on(entry.atlas.value) and destination.fits(address)
+  proved require is_on_the_way(entry.view.query, address)
+  claim succeeds and identical(entry.atlas, old entry.atlas)
+  claim is_on_the_way(old entry.view.query, entry.view.query)
+    and is_on_the_way(entry.view.query, address)
+  claim entry.view.query.typed(old entry.view.field) == address.typed(old entry.view.field)
+
+  field = entry.view.field
+  for at in entry.view.query.typed(field).size..address.typed(field).size {
+    invariant entry.view.query.typed(field).size == at
+    invariant identical(entry.atlas, old entry.atlas) and entry.view.field == field
+    invariant is_on_the_way(old entry.view.query, entry.view.query)
+      and is_on_the_way(entry.view.query, address)
+
+    letter = address.typed(field)[at]
+    longer = entry.view.query.extended(field, [letter])
+    proof remains_on_the_way(entry.atlas.value, longer, destination, address)
+    if not entry.view.choices.next.has(letter) { fail Refusal.not_offered }
+    entry.press(:type_character(letter))
+  }
+}
+
+spec fn is_on_the_way(query: Query, address: Query) -> Bool {
+  query.town.is_prefix_of(address.town)
+    and query.street.is_prefix_of(address.street)
+    and query.number.is_prefix_of(address.number)
+}
+
+proof fn remains_on_the_way(atlas: Atlas, query: Query, destination: Destination, address: Query) {
+  require destination.is_on(atlas), destination.fits(address), is_on_the_way(query, address)
+  claim matches(atlas, query).has(destination)
+
+  search.matches_are_those_that_fit(atlas, query, destination)
 }
