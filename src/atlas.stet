@@ -6,9 +6,34 @@ import ./rejection { Rejection }
 pub type Id = Text where 1 <= it.size <= 64 and it.bytes.all(byte => byte is '!'..='~')
 
 // Each list is in the order in which it's shown. A destination is one item of `houses`.
-pub data Street { id: Id, label: Label, houses: List<Frozen<Label>> }
-pub data Town { id: Id, label: Frozen<Label>, streets: List<Frozen<Street>> }
-pub data Atlas { version: Int = 0, towns: List<Frozen<Town>> = [] }
+pub type Street {
+  pub readonly id: Id,
+  pub readonly label: Label,
+  pub readonly houses: List<Frozen<Label>>,
+}
+  // No house is in a street twice.
+  claim @houses.all_distinct(house => house.names[0])
+
+pub type Town {
+  pub readonly id: Id,
+  pub readonly label: Frozen<Label>,
+  pub readonly streets: List<Frozen<Street>>,
+}
+  // No street is in a town twice.
+  claim @streets.all_distinct(street => street.id)
+
+pub type Atlas { pub readonly version: Int, pub readonly towns: List<Frozen<Town>> }
+  // No town is on the map twice.
+  claim @towns.all_distinct(town => town.id)
+
+pub fn Street.new(id: Id, take label: Label, take houses: List<Frozen<Label>>) -> Street {
+  proved require houses.all_distinct(house => house.names[0])
+
+  houses.sort_by(house => house.sort_key[..])
+  Street { id, label, houses }
+}
+
+pub fn Atlas.empty() -> Atlas { Atlas { version: 0, towns: [] } }
 
 // Call this before a search looks at the town's houses. A search meets each street's cache misses
 // one after another, while in this short loop they overlap.
@@ -33,6 +58,10 @@ pub fn Atlas.edited(self, edits: [Edit], version: Int) -> Atlas {
 
 // A map that's being edited. Once a town's streets are in `streets`, the list in `towns` is stale.
 type Draft { towns: Map<Text, Frozen<Town>>, streets: Map<Text, Map<Text, Frozen<Street>>> = Map() }
+  claim every id, town in @towns { town.id == id }
+  claim every _, by_id in @streets {
+    every id, street in by_id { street.id == id }
+  }
 
 fn Draft.apply(edit self, change: Edit) {
   match change {
@@ -55,8 +84,13 @@ fn Draft.streets_to_edit(edit self, id: Str) -> edit Map<Text, Frozen<Street>> f
 }
 
 fn Draft.finish(self) -> List<Frozen<Town>> {
+  claim result.all_distinct(town => town.id)
+
   var towns = List<Frozen<Town>>()
   for id, town in @towns {
+    invariant towns.all_distinct(each => each.id)
+    invariant every each in towns { not _rest.has(each.id) }
+
     if @streets.get(id) is some(by_id) {
       var streets = by_id.values()
       streets.sort_by(street => (street.label.sort_key[..], street.id[..]))

@@ -49,3 +49,18 @@ test "a street can't list a house twice" {
     street("1", "1", "Shambles", ["1a", "2", "1A|Rose Cottage"]),
   ]) fails :duplicate_house
 }
+
+test "a town or a street that's put twice is on the map once, and namesakes are kept apart" {
+  circus = street("2", "1", "Circus", ["2"])
+  atlas = changed(two_towns(), [
+    :drop_town("1"),
+    town("2", "Bath"),
+    circus,
+    town("2", "Bath"),
+    circus,
+    street("2", "2", "Circus", ["3"]),
+    town("3", "Bath"),
+    street("3", "1", "Circus", ["4"]),
+  ])
+  expect addresses(atlas) == ["Bath, Circus 2", "Bath, Circus 3", "Bath, Circus 4"]
+}

@@ -63,7 +63,7 @@ test "scrolling stops at both ends of the list" {
 }
 
 test "on an empty map nothing is offered" {
-  var entry = Entry(Frozen.of(Atlas {}), 3)
+  var entry = Entry(Frozen.of(Atlas.empty()), 3)
   entry.press(:scroll_by(1))
   expect entry.view.count == 0 and entry.view.top == 0
   expect entry.view.choices.next.is_empty() and entry.window().is_empty()

@@ -23,7 +23,7 @@ pub fn changed(atlas: Atlas, changes: [Change]) -> Atlas {
   atlas.edited(changes.map(change => labeler.edit_for(change)), atlas.version + 1)
 }
 
-pub fn atlas_of(changes: [Change]) -> Atlas { changed(Atlas {}, changes) }
+pub fn atlas_of(changes: [Change]) -> Atlas { changed(Atlas.empty(), changes) }
 
 // Returns the main names of every destination, in order.
 pub fn addresses(atlas: Atlas) -> List<Text> {

@@ -62,6 +62,16 @@ pub proof fn matches_are_those_that_fit(atlas: Atlas, query: Query, destination:
   }
 }
 
+// What a display knows a destination by.
+pub spec fn Destination.id(self) -> (Text, Text, Text) { (@town.id, @street.id, @house.names[0]) }
+
+// No destination is in the list twice, whatever updates made the map.
+pub proof fn each_is_listed_once(atlas: Atlas, query: Query) {
+  claim matches(atlas, query).all_distinct(destination => destination.id())
+
+  towns_are_listed_once(atlas.towns, query)
+}
+
 // Every destination that fits the query, once each and in the atlas's order.
 pub spec fn matches(atlas: Atlas, query: Query) -> [Destination] {
   atlas.towns.flat_map(town => matches_in_town(town, query))

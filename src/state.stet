@@ -67,7 +67,7 @@ fn State.read_atlas(self) -> Atlas {
     edits.push(labeler.edit_for(:put_street(StreetData { town, id, names, houses })))
   }
 
-  Atlas {}.edited(edits, @version)
+  Atlas.empty().edited(edits, @version)
 }
 
 fn State.apply(edit self, update: Update, at_startup: Frozen<Atlas>?) -> Int {

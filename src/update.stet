@@ -18,6 +18,8 @@ pub type Change =
 // Turns changes into edits. Millions of houses have only a few thousand numbers between them, so
 // it makes one label for each number, and the houses share it.
 pub type Labeler { house_labels: Map<List<Text>, Frozen<Label>> = Map() }
+  // A house never gets another house's label.
+  claim every names, label in @house_labels { label.names == names }
 
 pub fn Labeler.new() -> Labeler { Labeler {} }
 
@@ -35,12 +37,15 @@ fn Labeler.street(edit self, street: StreetData) -> Street {
   main_names = Set.of(street.houses.map(names => unicode.name_key(names[0])))
   if main_names.size < street.houses.size { fail Rejection.duplicate_house }
 
-  var houses = street.houses.map(names => @house_label(names))
-  houses.sort_by(house => house.sort_key[..])
-  Street { id: street.id, label: Label.of_place(street.names), houses }
+  prove street.houses.all_distinct(names => names[0])
+  houses = street.houses.map(names => @house_label(names))
+  prove every at, house in houses { house.names == street.houses[at] }
+  Street(street.id, Label.of_place(street.names), houses)
 }
 
 fn Labeler.house_label(edit self, names: Names) -> Frozen<Label> {
+  claim if succeeds { result.names == names }
+
   if @house_labels.get(names) is some(label) { return label }
   label = Frozen.of(Label.of_house(names))
   @house_labels[names] = label

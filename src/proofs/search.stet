@@ -39,3 +39,53 @@ proof fn town_matches_fit(town: Frozen<Town>, query: Query, destination: Destina
     street_matches_fit(town, street, query, destination)
   }
 }
+
+spec fn has_no_repeat(list: [Destination]) -> Bool {
+  list.all_distinct(destination => destination.id())
+}
+
+proof fn joined_has_no_repeat(first: [Destination], second: [Destination]) {
+  require has_no_repeat(first), has_no_repeat(second)
+  require every a in first {
+    every b in second { a.id() != b.id() }
+  }
+
+  claim has_no_repeat(first + second)
+}
+
+proof fn houses_are_listed_once(town: Frozen<Town>, street: Frozen<Street>, query: Query) {
+  claim has_no_repeat(matches_in_street(town, street, query))
+
+  prove street.houses
+    .filter(house => house.begins_with(query.number))
+    .all_distinct(house => house.names[0])
+}
+
+proof fn streets_are_listed_once(town: Frozen<Town>, streets: [Frozen<Street>], query: Query) {
+  require streets.all_distinct(street => street.id)
+  claim has_no_repeat(streets.flat_map(street => matches_in_street(town, street, query)))
+
+  if streets.last() is some(last) {
+    earlier = streets[..streets.size - 1]
+    listed = earlier.flat_map(street => matches_in_street(town, street, query))
+    streets_are_listed_once(town, earlier, query)
+    houses_are_listed_once(town, last, query)
+    prove every destination in listed { destination.street.id != last.id }
+    joined_has_no_repeat(listed, matches_in_street(town, last, query))
+  }
+}
+
+proof fn towns_are_listed_once(towns: [Frozen<Town>], query: Query) {
+  require towns.all_distinct(town => town.id)
+  claim has_no_repeat(towns.flat_map(town => matches_in_town(town, query)))
+
+  if towns.last() is some(last) {
+    earlier = towns[..towns.size - 1]
+    listed = earlier.flat_map(town => matches_in_town(town, query))
+    towns_are_listed_once(earlier, query)
+    streets_are_listed_once(last, last.streets, query)
+    prove every destination in listed { destination.town.id != last.id }
+    prove every destination in matches_in_town(last, query) { destination.town.id == last.id }
+    joined_has_no_repeat(listed, matches_in_town(last, query))
+  }
+}
