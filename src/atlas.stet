@@ -1,5 +1,7 @@
 // One version of the map, laid out for searching. Its parts are frozen, so a new version shares
 // every street that didn't change with the older ones that entries are still using.
+part proofs/atlas
+
 import ./label { Label }
 import ./rejection { Rejection }
 
@@ -48,10 +50,97 @@ pub type Edit =
   | drop_town(id: Id)
   | drop_street(town: Id, id: Id)
 
+// ## What edits should do
+
+pub spec fn Atlas.town(self, id: Str) -> Frozen<Town>? { @towns.first_where(town => town.id == id) }
+
+pub spec fn Town.street(self, id: Str) -> Frozen<Street>? {
+  @streets.first_where(street => street.id == id)
+}
+
+pub spec fn Atlas.town_label(self, id: Str) -> Frozen<Label>? { @town(id)?.label }
+
+pub spec fn Atlas.street(self, town: Str, id: Str) -> Frozen<Street>? {
+  (try @town(town)).street(id)
+}
+
+// A town's label after the edits, or none if it isn't on the map then.
+pub spec fn Atlas.town_label_after(self, edits: [Edit], id: Str) -> Frozen<Label>? {
+  last = edits.last() else return @town_label(id)
+  last.town_label_after(@town_label_after(edits[..edits.size - 1], id), id)
+}
+
+pub spec fn Edit.town_label_after(self, before: Frozen<Label>?, id: Str) -> Frozen<Label>? {
+  match self {
+    :put_town(put, label) if put == id => label
+    :drop_town(dropped) if dropped == id => none
+    else => before
+  }
+}
+
+pub spec fn Atlas.street_after(self, edits: [Edit], town: Str, id: Str) -> Frozen<Street>? {
+  last = edits.last() else return @street(town, id)
+  last.street_after(@street_after(edits[..edits.size - 1], town, id), town, id)
+}
+
+pub spec fn Edit.street_after(
+  self,
+  before: Frozen<Street>?,
+  town: Str,
+  id: Str,
+) -> Frozen<Street>? {
+  match self {
+    :put_street(place, street) if place == town and street.id == id => street
+    :drop_street(place, dropped) if place == town and dropped == id => none
+    :drop_town(place) if place == town => none
+    else => before
+  }
+}
+
+// True if each street that's put has its town on the map at that point.
+pub spec fn Atlas.allows(self, edits: [Edit]) -> Bool {
+  every at, change in edits {
+    if change is :put_street(town, _) { @town_label_after(edits[..at], town) is not none }
+  }
+}
+
+// ## Editing
+
 // Returns this map with the edits made in order, as the given version.
 pub fn Atlas.edited(self, edits: [Edit], version: Int) -> Atlas {
+  claim if @allows(edits) { succeeds and result.version == version } else { fails :no_such_town }
+
+  // Each town and street is as the latest edit of it says, and the others are left alone.
+  claim if succeeds {
+    every id: Text {
+      identical(result.town_label(id), @town_label_after(edits, id))
+    }
+  }
+
+  claim if succeeds {
+    every town: Text {
+      every id: Text {
+        identical(result.street(town, id), @street_after(edits, town, id))
+      }
+    }
+  }
+
   var draft = Draft { towns: Map.of(@towns, town => (town.id, town)) }
-  for change in edits { draft.apply(change) }
+  prove every id: Text { identical(draft.towns.get(id), @town(id)) }
+  for at, change in edits {
+    invariant @allows(edits[..at])
+    invariant every id: Text {
+      identical(draft.town_label(id), @town_label_after(edits[..at], id))
+    }
+
+    invariant every town: Text {
+      every id: Text {
+        identical(draft.street(town, id), @street_after(edits[..at], town, id))
+      }
+    }
+
+    draft.apply(change)
+  }
 
   Atlas { version, towns: draft.finish() }
 }
@@ -59,11 +148,32 @@ pub fn Atlas.edited(self, edits: [Edit], version: Int) -> Atlas {
 // A map that's being edited. Once a town's streets are in `streets`, the list in `towns` is stale.
 type Draft { towns: Map<Text, Frozen<Town>>, streets: Map<Text, Map<Text, Frozen<Street>>> = Map() }
   claim every id, town in @towns { town.id == id }
+  claim every id, _ in @streets { @towns.has(id) }
   claim every _, by_id in @streets {
     every id, street in by_id { street.id == id }
   }
 
 fn Draft.apply(edit self, change: Edit) {
+  claim if change is :put_street(town, _) and (old self).town_label(town) is none {
+    fails :no_such_town
+  } else {
+    succeeds
+  }
+
+  claim if succeeds {
+    every id: Text {
+      identical(@town_label(id), change.town_label_after((old self).town_label(id), id))
+    }
+  }
+
+  claim if succeeds {
+    every town: Text {
+      every id: Text {
+        identical(@street(town, id), change.street_after((old self).street(town, id), town, id))
+      }
+    }
+  }
+
   match change {
     :put_town(id, label) => {
       streets = if @towns.get(id) is some(town) { copy town.streets } else { [] }
@@ -85,11 +195,18 @@ fn Draft.streets_to_edit(edit self, id: Str) -> edit Map<Text, Frozen<Street>> f
 
 fn Draft.finish(self) -> List<Frozen<Town>> {
   claim result.all_distinct(town => town.id)
+  claim every town in result { @is_finished_as(town.value) }
+  claim every id, _ in @towns {
+    any town in result { town.id == id }
+  }
 
   var towns = List<Frozen<Town>>()
   for id, town in @towns {
     invariant towns.all_distinct(each => each.id)
-    invariant every each in towns { not _rest.has(each.id) }
+    invariant every each in towns { not _rest.has(each.id) and @is_finished_as(each.value) }
+    invariant every key, _ in @towns {
+      _rest.has(key) or any each in towns { each.id == key }
+    }
 
     if @streets.get(id) is some(by_id) {
       var streets = by_id.values()
