@@ -15,6 +15,7 @@ pub type Street {
 }
   // No house is in a street twice.
   claim @houses.all_distinct(house => house.names[0])
+  claim every at in 1..@houses.size { @houses[at - 1].sort_key <= @houses[at].sort_key }
 
 pub type Town {
   pub readonly id: Id,
@@ -23,10 +24,14 @@ pub type Town {
 }
   // No street is in a town twice.
   claim @streets.all_distinct(street => street.id)
+  claim every at in 1..@streets.size {
+    @streets[at - 1].label.sort_key <= @streets[at].label.sort_key
+  }
 
 pub type Atlas { pub readonly version: Int, pub readonly towns: List<Frozen<Town>> }
   // No town is on the map twice.
   claim @towns.all_distinct(town => town.id)
+  claim every at in 1..@towns.size { @towns[at - 1].label.sort_key <= @towns[at].label.sort_key }
 
 pub fn Street.new(id: Id, take label: Label, take houses: List<Frozen<Label>>) -> Street {
   proved require houses.all_distinct(house => house.names[0])
