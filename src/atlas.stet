@@ -35,6 +35,7 @@ pub type Atlas { pub readonly version: Int, pub readonly towns: List<Frozen<Town
 
 pub fn Street.new(id: Id, take label: Label, take houses: List<Frozen<Label>>) -> Street {
   proved require houses.all_distinct(house => house.names[0])
+  claim result.id == id and result.label == label and is_permutation(result.houses, houses)
 
   houses.sort_by(house => house.sort_key[..])
   Street { id, label, houses }

@@ -15,15 +15,64 @@ pub type Change =
   | drop_town(id: Id)
   | drop_street(town: Id, id: Id)
 
+// True if every name can be spelled, and no house is listed twice.
+pub spec fn Change.is_sound(self) -> Bool {
+  match self {
+    :put_town(town) => is_sound_place(town.names)
+    :put_street(street) => is_sound_place(street.names) and are_sound_houses(street.houses)
+    :drop_town(_) | :drop_street(_, _) => true
+  }
+}
+
+pub spec fn is_sound_place(names: Names) -> Bool { Label.of_place(names) returns _ }
+
+pub spec fn are_sound_houses(houses: [Names]) -> Bool {
+  houses.all_distinct(names => unicode.name_key(names[0]))
+    and every names in houses { Label.of_house(names) returns _ }
+}
+
+// True if the edit has this change's ids, and the labels of its names.
+pub spec fn Change.is_made_by(self, made: Edit) -> Bool {
+  match self {
+    :put_town(town) =>
+      made is :put_town(id, label) and id == town.id and is_place(label.value, town.names)
+    :put_street(sent) => made is :put_street(town, street)
+      and town == sent.town
+      and street.id == sent.id
+      and is_street(street.value, sent.names, sent.houses)
+    :drop_town(id) => made == :drop_town(id)
+    :drop_street(town, id) => made == :drop_street(town, id)
+  }
+}
+
+pub spec fn is_place(label: Label, names: Names) -> Bool {
+  Label.of_place(names) returns made and made == label
+}
+
+spec fn is_house(label: Label) -> Bool {
+  Label.of_house(label.names) returns made and made == label
+}
+
+pub spec fn is_street(street: Street, names: Names, houses: [Names]) -> Bool {
+  is_place(street.label, names)
+    and is_permutation(street.houses.map(house => house.names), houses)
+    and every house in street.houses { is_house(house.value) }
+}
+
 // Turns changes into edits. Millions of houses have only a few thousand numbers between them, so
 // it makes one label for each number, and the houses share it.
-pub type Labeler { house_labels: Map<List<Text>, Frozen<Label>> = Map() }
+pub type Labeler { house_labels: Map<Names, Frozen<Label>> = Map() }
   // A house never gets another house's label.
-  claim every names, label in @house_labels { label.names == names }
+  claim every names, label in @house_labels {
+    Label.of_house(names) returns _ and label.names == names and is_house(label.value)
+  }
 
 pub fn Labeler.new() -> Labeler { Labeler {} }
 
 pub fn Labeler.edit_for(edit self, change: Change) -> Edit {
+  claim succeeds == change.is_sound()
+  claim if succeeds { change.is_made_by(result) }
+
   match change {
     :put_town(town) => :put_town(town.id, Frozen.of(Label.of_place(town.names)))
     :put_street(street) => :put_street(street.town, Frozen.of(@street(street)))
@@ -33,6 +82,11 @@ pub fn Labeler.edit_for(edit self, change: Change) -> Edit {
 }
 
 fn Labeler.street(edit self, street: StreetData) -> Street {
+  claim succeeds == (is_sound_place(street.names) and are_sound_houses(street.houses))
+  claim if succeeds {
+    result.id == street.id and is_street(result, street.names, street.houses)
+  }
+
   // A house is known by its main name, so one that's listed twice would be counted twice.
   main_names = Set.of(street.houses.map(names => unicode.name_key(names[0])))
   if main_names.size < street.houses.size { fail Rejection.duplicate_house }
@@ -44,7 +98,8 @@ fn Labeler.street(edit self, street: StreetData) -> Street {
 }
 
 fn Labeler.house_label(edit self, names: Names) -> Frozen<Label> {
-  claim if succeeds { result.names == names }
+  claim succeeds == (Label.of_house(names) returns _)
+  claim if succeeds { result.names == names and is_house(result.value) }
 
   if @house_labels.get(names) is some(label) { return label }
   label = Frozen.of(Label.of_house(names))
@@ -59,10 +114,16 @@ pub type Update {
   pub readonly edits: List<Edit> = [],
   labeler: Labeler = Labeler {},
 }
+  // What gets saved and what gets searched are the same changes, in the same order.
+  claim @changes.size == @edits.size
+    and every at, change in @changes { change.is_sound() and change.is_made_by(@edits[at]) }
 
 pub fn Update.new() -> Update { Update {} }
 
 pub fn Update.add(edit self, take change: Change) {
+  claim succeeds == change.is_sound()
+  claim if succeeds { identical(@changes, old @changes + [change]) }
+
   @edits.push(@labeler.edit_for(change))
   @changes.push(change)
 }
