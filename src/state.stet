@@ -5,6 +5,7 @@ import server/saved_state
 import server/store
 import ./atlas { Atlas, Id }
 import ./label { Names }
+import ./rejection { Rejection }
 import ./update { Change, Labeler, StreetData, TownData, Update }
 
 data TownRow { names: Names }
@@ -22,8 +23,47 @@ pub type State {
 pub State is store.Tables
 
 pub State is saved_state.Stored {
-  fn rules(_before: State, _after: State, edit _tx: saved_state.Tx) {}
+  fn rules(before: State, after: State, edit tx: saved_state.Tx) {
+    State { version, towns, streets, atlases } = after
+
+    // The server couldn't start on a map that broke this.
+    has_town = streets.all_changes(before.streets, (key, _, row) => row is none or towns.has(key.0))
+      and towns.all_changes(
+        before.towns,
+        (id, _, row) => row is not none or streets.count_under(id) == 0,
+      )
+    kept_has_town = tx.keeps_rule("every street has its town", has_town)
+    proved require kept_has_town
+    if not tx.skips_proof {
+      proved require if before.has_no_lost_street() { after.has_no_lost_street() }
+    }
+
+    is_unchanged = version == before.version
+      and towns.all_changes(before.towns, (_, _, _) => false)
+      and streets.all_changes(before.streets, (_, _, _) => false)
+    is_next = version == before.version + 1 and atlases.get(latest)?.version == version
+    kept_version =
+      tx.keeps_rule("a changed map gets the next version, and an atlas", is_unchanged or is_next)
+    proved require kept_version
+  }
 }
+
+spec fn State.has_no_lost_street(self) -> Bool {
+  every key: (Id, Id) {
+    if @streets.row(key) is not none { @towns.row(key.0) is not none }
+  }
+}
+
+// True if any street that has no town was already like that.
+spec fn State.loses_no_street(self, before: State) -> Bool {
+  every key: (Id, Id) {
+    if @streets.row(key) is not none and @towns.row(key.0) is none {
+      identical(@streets.row(key), before.streets.row(key)) and before.towns.row(key.0) is none
+    }
+  }
+}
+
+pub proof fn new_state_is_valid() { claim State {}.has_no_lost_street() }
 
 pub const database = saved_state.Database<State>.new()
 
@@ -71,23 +111,36 @@ fn State.read_atlas(self) -> Atlas {
 }
 
 fn State.apply(edit self, update: Update, at_startup: Frozen<Atlas>?) -> Int {
+  claim if succeeds { @loses_no_street(old self) }
+  claim if succeeds {
+    result == @version
+      and @version == old @version + 1
+      and @atlases.row(latest)?.version == @version
+  }
+
   @version += 1
   @atlases.put(latest, Frozen.of(@atlas(at_startup).edited(update.edits, @version)))
-  for change in update.changes { @save(change) }
+  for change in update.changes {
+    invariant @loses_no_street(old self)
+
+    @save(change)
+  }
 
   @version
 }
 
 fn State.save(edit self, change: Change) {
+  claim if succeeds { @loses_no_street(old self) }
+
   match change {
     :put_town(town) => @towns.put(town.id, TownRow { names: town.names })
-    :put_street(street) => @streets.put((street.town, street.id), StreetRow {
-      names: street.names,
-      houses: street.houses,
-    })
+    :put_street(StreetData { town, id, names, houses }) => {
+      if not @towns.has(town) { fail Rejection.no_such_town }
+      @streets.put((town, id), StreetRow { names, houses })
+    }
     :drop_town(id) => {
       @towns.remove(id)
-      for key in @streets.all().under(id).keys() { @streets.remove(key) }
+      _ = @streets.remove_range(:under(id))
     }
     :drop_street(town, id) => @streets.remove((town, id))
   }

@@ -68,3 +68,52 @@ test "updates leave the map that a plain model has, and a restart finds the same
     expect state.read_atlas() == latest_map.value
   }
 }
+
+// ## The rules, which no update breaks, so these break them on purpose
+
+fn update_of(changes: [Change]) -> Update {
+  var update = Update.new()
+  for change in changes { update.add(change) }
+  update
+}
+
+// Returns the name of the rule that an edit breaks, on a map of Bath with a street and York with
+// none.
+fn broken_rule(make_edit: fn(edit State) fails Rejection) -> Text? {
+  var before = State {}
+  changes = [town("bath", "Bath"), town("york", "York"), street("bath", "1", "Circus", ["1"])]
+  _ = before.apply(update_of(changes), Frozen.of(Atlas.empty()))
+
+  var after = copy before, tx = saved_state.fake_tx("", Moment.epoch())
+  make_edit(edit after)
+  saved_state.run_rules(before, after, edit tx)
+  tx.broken_rule.map(rule => "{rule.text()}")
+}
+
+fn State.next_version(edit self) { _ = @apply(Update.new(), none) }
+
+test "a street can't be saved without its town" {
+  for (place, broken) in [("york", none), ("leeds", some("every street has its town"))] {
+    expect broken == broken_rule(state => {
+      state.next_version()
+      state.streets.put((Id(place), "1"), StreetRow { names: ["High St"], houses: [] })
+    })
+  }
+}
+
+test "a town can't be removed without its streets" {
+  for (place, broken) in [("york", none), ("bath", some("every street has its town"))] {
+    expect broken == broken_rule(state => {
+      state.next_version()
+      state.towns.remove(Id(place))
+    })
+  }
+}
+
+test "the map can't change without the next version and its atlas" {
+  rule = "a changed map gets the next version, and an atlas"
+  expect broken_rule(state => state.towns.remove("york")) == rule
+  expect broken_rule(state => state.streets.remove(("bath", "1"))) == rule
+  expect broken_rule(state => state.version += 1) == rule
+  expect broken_rule(state => for _ in 0..2 { state.next_version() }) == rule
+}
