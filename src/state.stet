@@ -1,12 +1,17 @@
 // The map as it's saved, and the atlas that's made from it. One change to the store edits both, so
 // they can't disagree, and nobody sees a version before it's on disk.
+part proofs/state
+
 import server/rules
 import server/saved_state
 import server/store
-import ./atlas { Atlas, Id }
-import ./label { Names }
+import ./atlas { Atlas, Edit, Id, Street }
+import ./label { Label, Names }
 import ./rejection { Rejection }
-import ./update { Change, Labeler, StreetData, TownData, Update }
+import ./update {
+  are_sound_houses, is_place, is_sound_place, is_street, Change, Labeler, StreetData, TownData,
+  Update,
+}
 
 data TownRow { names: Names }
 data StreetRow { names: Names, houses: List<Names> }
@@ -34,8 +39,12 @@ pub State is saved_state.Stored {
       )
     kept_has_town = tx.keeps_rule("every street has its town", has_town)
     proved require kept_has_town
+
+    // These keep the whole map valid, as `state_stays_valid` shows.
     if not tx.skips_proof {
-      proved require if before.has_no_lost_street() { after.has_no_lost_street() }
+      proved require after.adds_only_sound_towns(before)
+      proved require after.adds_only_sound_streets(before)
+      proved require after.loses_no_street(before)
     }
 
     is_unchanged = version == before.version
@@ -48,22 +57,43 @@ pub State is saved_state.Stored {
   }
 }
 
-spec fn State.has_no_lost_street(self) -> Bool {
-  every key: (Id, Id) {
-    if @streets.row(key) is not none { @towns.row(key.0) is not none }
+// What a startup needs of the saved map: each street has its town, and each row can be labeled.
+spec fn State.is_valid(self) -> Bool {
+  every id: Id {
+    if @towns.row(id) is some(row) { row.is_sound() }
   }
-}
-
-// True if any street that has no town was already like that.
-spec fn State.loses_no_street(self, before: State) -> Bool {
-  every key: (Id, Id) {
-    if @streets.row(key) is not none and @towns.row(key.0) is none {
-      identical(@streets.row(key), before.streets.row(key)) and before.towns.row(key.0) is none
+    and every key: (Id, Id) {
+      if @streets.row(key) is some(row) { row.is_sound() and @towns.row(key.0) is not none }
     }
-  }
 }
 
-pub proof fn new_state_is_valid() { claim State {}.has_no_lost_street() }
+spec fn TownRow.is_sound(self) -> Bool { is_sound_place(@names) }
+
+spec fn StreetRow.is_sound(self) -> Bool { is_sound_place(@names) and are_sound_houses(@houses) }
+
+// True if the atlas has the saved towns, streets and houses, and no others.
+spec fn State.agrees_with(self, map: Atlas) -> Bool {
+  map.version == @version
+    and every id: Id { is_same_town(@towns.row(id), map.town_label(id)) }
+    and every key: (Id, Id) { is_same_street(@streets.row(key), map.street(key.0, key.1)) }
+}
+
+spec fn is_same_town(saved: TownRow?, shown: Frozen<Label>?) -> Bool {
+  some(row) = saved else return shown is none
+  shown is some(label) and is_place(label.value, row.names)
+}
+
+spec fn is_same_street(saved: StreetRow?, shown: Frozen<Street>?) -> Bool {
+  some(row) = saved else return shown is none
+  shown is some(street) and is_street(street.value, row.names, row.houses)
+}
+
+pub proof fn new_state_is_valid() { claim State {}.is_valid() }
+
+pub proof fn state_stays_valid(before: State, after: State) {
+  require before.is_valid(), after.is_no_worse_than(before)
+  claim after.is_valid()
+}
 
 pub const database = saved_state.Database<State>.new()
 
@@ -96,41 +126,82 @@ fn State.atlas(self, at_startup: Frozen<Atlas>?) -> Frozen<Atlas> {
 }
 
 fn State.read_atlas(self) -> Atlas {
-  var labeler = Labeler.new(), edits = List<atlas.Edit>()
+  // A valid map always loads, as just what was saved.
+  claim if @is_valid() { succeeds and @agrees_with(result) }
+
+  empty = Atlas.empty()
+  var labeler = Labeler.new(), edits = List<Edit>()
   for row in @towns.all() {
+    invariant empty.allows(edits)
+    invariant every key: (Id, Id) { empty.street_after(edits, key.0, key.1) is none }
+    invariant every id: Id {
+      _rest.rows_left().has(id) or is_same_town(@towns.row(id), empty.town_label_after(edits, id))
+    }
+
     edits.push(labeler.edit_for(:put_town(TownData { id: row.key(), names: row.value().names })))
   }
 
   for row in @streets.all() {
+    invariant if @is_valid() { empty.allows(edits) }
+    invariant every id: Id {
+      is_same_town(@towns.row(id), empty.town_label_after(edits, id))
+    }
+
+    invariant every key: (Id, Id) {
+      _rest.rows_left().has(key)
+        or is_same_street(@streets.row(key), empty.street_after(edits, key.0, key.1))
+    }
+
     (town, id) = row.key()
     StreetRow { names, houses } = row.value()
     edits.push(labeler.edit_for(:put_street(StreetData { town, id, names, houses })))
   }
 
-  Atlas.empty().edited(edits, @version)
+  empty.edited(edits, @version)
 }
 
 fn State.apply(edit self, update: Update, at_startup: Frozen<Atlas>?) -> Int {
-  claim if succeeds { @loses_no_street(old self) }
+  claim if succeeds { @is_no_worse_than(old self) }
   claim if succeeds {
     result == @version
       and @version == old @version + 1
       and @atlases.row(latest)?.version == @version
   }
 
-  @version += 1
-  @atlases.put(latest, Frozen.of(@atlas(at_startup).edited(update.edits, @version)))
-  for change in update.changes {
-    invariant @loses_no_street(old self)
+  // An update is refused only for a street that has no town, and it keeps the two in agreement.
+  claim if ((old @atlases).row(latest) else at_startup) is some(before)
+      and (old self).agrees_with(before.value) {
+    if before.allows(update.edits) {
+      succeeds and @atlases.row(latest) is some(after) and @agrees_with(after.value)
+    } else {
+      fails :no_such_town
+    }
+  }
 
+  map = @atlas(at_startup)
+  @version += 1
+  @atlases.put(latest, Frozen.of(map.edited(update.edits, @version)))
+  for at, change in update.changes {
+    invariant if (old self).agrees_with(map.value) { @agrees_after(map.value, update.edits[..at]) }
+    invariant @is_no_worse_than(old self)
+
+    spec earlier = self
     @save(change)
+    proof one_more_change(earlier, self, map.value, update.edits, at, change)
   }
 
   @version
 }
 
 fn State.save(edit self, change: Change) {
-  claim if succeeds { @loses_no_street(old self) }
+  claim if change is :put_street(street) and (old @towns).row(street.town) is none {
+    fails :no_such_town
+  } else {
+    succeeds
+  }
+
+  claim if succeeds and change.is_sound() { @is_no_worse_than(old self) }
+  claim if succeeds { @follows(old self, change) }
 
   match change {
     :put_town(town) => @towns.put(town.id, TownRow { names: town.names })

@@ -24,11 +24,14 @@ pub spec fn Change.is_sound(self) -> Bool {
   }
 }
 
-pub spec fn is_sound_place(names: Names) -> Bool { Label.of_place(names) returns _ }
+pub spec fn is_sound_place(names: Names) -> Bool {
+  opaque
+  Label.of_place(names) returns _
+}
 
 pub spec fn are_sound_houses(houses: [Names]) -> Bool {
-  houses.all_distinct(names => unicode.name_key(names[0]))
-    and every names in houses { Label.of_house(names) returns _ }
+  opaque
+  refuse_duplicates(houses) returns _ and every names in houses { Label.of_house(names) returns _ }
 }
 
 // True if the edit has this change's ids, and the labels of its names.
@@ -46,6 +49,7 @@ pub spec fn Change.is_made_by(self, made: Edit) -> Bool {
 }
 
 pub spec fn is_place(label: Label, names: Names) -> Bool {
+  opaque
   Label.of_place(names) returns made and made == label
 }
 
@@ -54,6 +58,7 @@ spec fn is_house(label: Label) -> Bool {
 }
 
 pub spec fn is_street(street: Street, names: Names, houses: [Names]) -> Bool {
+  opaque
   is_place(street.label, names)
     and is_permutation(street.houses.map(house => house.names), houses)
     and every house in street.houses { is_house(house.value) }
@@ -87,14 +92,26 @@ fn Labeler.street(edit self, street: StreetData) -> Street {
     result.id == street.id and is_street(result, street.names, street.houses)
   }
 
-  // A house is known by its main name, so one that's listed twice would be counted twice.
-  main_names = Set.of(street.houses.map(names => unicode.name_key(names[0])))
-  if main_names.size < street.houses.size { fail Rejection.duplicate_house }
-
+  refuse_duplicates(street.houses)
   prove street.houses.all_distinct(names => names[0])
   houses = street.houses.map(names => @house_label(names))
   prove every at, house in houses { house.names == street.houses[at] }
-  Street(street.id, Label.of_place(street.names), houses)
+  prove houses.map(house => house.names) == street.houses
+  prove every house in houses { is_house(house.value) }
+  spec unsorted = houses
+  made = Street(street.id, Label.of_place(street.names), houses)
+  proof permutation_map(made.houses, unsorted, house => house.names)
+  prove is_place(made.label, street.names)
+  prove every house in made.houses { is_house(house.value) }
+  made
+}
+
+// A house is known by its main name, so one that's listed twice would be counted twice.
+fn refuse_duplicates(houses: [Names]) {
+  claim succeeds == houses.all_distinct(names => unicode.name_key(names[0]))
+
+  main_names = Set.of(houses.map(names => unicode.name_key(names[0])))
+  if main_names.size < houses.size { fail Rejection.duplicate_house }
 }
 
 fn Labeler.house_label(edit self, names: Names) -> Frozen<Label> {
