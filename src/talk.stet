@@ -87,7 +87,7 @@ fn answer(lookup: protocol.Lookup, edit entry: Entry?) -> Text {
 fn search_aside<E: Copy>(make_entry: pure fn() -> Entry fails E) -> (Entry, Text) {
   cores.compute(() => {
     entry = make_entry()
-    reply: Text = "{json.encode(screen.of(entry))}\n"
+    reply = screen.line_for(entry)
     (entry, reply)
   }) else fail Rejection.busy
 }
