@@ -157,6 +157,15 @@ pub fn Entry.press(edit self, key: Key) {
   }
 }
 
+// Returns the entry as it would be after this key.
+pub fn Entry.pressed(self, key: Key) -> Entry {
+  claim if succeeds { identical(result.atlas, @atlas) }
+
+  var next = copy self
+  next.press(key)
+  next
+}
+
 // The list stops scrolling once its last row is in the window.
 fn Entry.last_top(self) -> Int { max(@view.count - @rows, 0) }
 

@@ -23,6 +23,7 @@ pub data Row { town: Text, street: Text, number: Text, id: (Text, Text, Text) }
 // True if these bytes are one line of JSON, which any reader takes for a screen that shows the
 // entry.
 pub spec fn is_line_for(line: [u8], entry: Entry) -> Bool {
+  opaque
   line.last() == '\n' and any screen: Screen {
     json.spells(line[..line.size - 1], screen) and screen.shows(entry)
   }

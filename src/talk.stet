@@ -4,7 +4,8 @@ import json { Json }
 import net
 import server/config
 import server/listener
-import ./entry { Entry, Refusal }
+import ./atlas { Atlas }
+import ./entry { Entry, Key, Refusal, Rows }
 import ./protocol
 import ./rejection { Rejection }
 import ./screen
@@ -24,6 +25,9 @@ pub const options: listener.Options = listener.Options {
 data Status is Json { version: Int, towns: Size }
 
 pub fn handle_connection(edit connection: listener.Connection, tokens: config.Tokens) {
+  // Each answer is sent as it is.
+  claim after answer(_, _) returned reply { listener.Connection.send(bytes: reply) called }
+
   var entry: Entry? = none
   loop {
     connection.mark_idle()  // A shutdown doesn't wait for a connection that is between requests.
@@ -59,37 +63,73 @@ fn reply_to(lookup: protocol.Lookup, edit entry: Entry?) -> Text {
 }
 
 fn answer(lookup: protocol.Lookup, edit entry: Entry?) -> Text {
-  (next, reply) = match lookup {
+  claim if fails or lookup is :status { identical(entry, old entry) }
+
+  // OPEN begins an entry on the latest map.
+  claim if succeeds and lookup is :open(rows) {
+    entry is some(now)
+      and any state.latest_atlas() returned atlas { identical(now, Entry(atlas, rows)) }
+  }
+
+  // A key acts on the connection's entry alone, so no update can disturb that.
+  claim if succeeds and lookup is :press(key) {
+    old entry is some(before)
+      and entry is some(now)
+      and identical(now, before.pressed(key))
+      and identical(now.atlas, before.atlas)
+  }
+
+  // A key that the entry accepts is only turned away if the server is busy.
+  claim if lookup is :press(key) and old entry is some(before) and before.pressed(key) returns _ {
+    succeeds or fails :busy
+  }
+
+  // The reply shows the entry that the next key will act on.
+  claim if succeeds and lookup is not :status {
+    entry is some(now) and screen.is_line_for(result, now)
+  }
+
+  Showing { entry: next, line } = match lookup {
     :status => {
       atlas = state.latest_atlas()
       return "{json.encode(Status { version: atlas.version, towns: atlas.towns.size })}\n"
     }
-    :open(rows) => {
-      atlas = state.latest_atlas()
-      search_aside(() => Entry(atlas, rows))
-    }
+    :open(rows) => open_aside(state.latest_atlas(), rows)
     :press(key) => {
       some(current) = entry else fail Rejection.no_entry
-      search_aside(() => {
-        var pressed = copy current
-        pressed.press(key)
-        pressed
-      })
+      press_aside(current, key)
     }
   }
 
   entry = next
-  reply
+  line
 }
 
-// Makes an entry and its screen on a helper thread, so that a search of the whole map doesn't hold
-// up other displays.
-fn search_aside<E: Copy>(make_entry: pure fn() -> Entry fails E) -> (Entry, Text) {
-  cores.compute(() => {
-    entry = make_entry()
-    reply = screen.line_for(entry)
-    (entry, reply)
-  }) else fail Rejection.busy
+// These two search on a helper thread, so that a search of the whole map doesn't hold up other
+// displays.
+fn open_aside(atlas: Frozen<Atlas>, rows: Rows) -> Showing {
+  claim fails :busy or (succeeds and identical(result.entry, Entry(atlas, rows)))
+
+  cores.compute(() => Showing(Entry(atlas, rows))) else fail Rejection.busy
+}
+
+fn press_aside(entry: Entry, key: Key) -> Showing {
+  claim if succeeds { identical(result.entry.atlas, entry.atlas) }
+  claim if succeeds { identical(result.entry, entry.pressed(key)) }
+  claim if entry.pressed(key) returns _ { succeeds or fails :busy }
+
+  cores.compute(() => Showing(entry.pressed(key))) else fail Rejection.busy
+}
+
+// An entry, and the line that shows it to its display.
+type Showing { entry: Entry, line: Text }
+  claim screen.is_line_for(@line, @entry)
+
+fn Showing.new(take entry: Entry) -> Showing {
+  claim identical(result.entry, entry)
+
+  line = screen.line_for(entry)
+  Showing { entry, line }
 }
 
 pub fn send_goodbye(socket: net.Conn, reason: listener.EndReason) {
