@@ -8,11 +8,20 @@ import net
 import settings
 import system
 import tasks
+import server/auth_throttle
 import server/config
 import server/listener
 import server/saved_state
 import ./state { database }
+import ./supplier
 import ./talk
+
+// The map is only changed by an update whose own token was accepted.
+claim before state.commit(_) inside supplier.receive_update {
+  last auth_throttle.verify_token_text returned :valid(_)
+}
+
+claim never uses saved_state.Database.change except [state.commit]
 
 data Options is cli.Cli {
   listen: net.Address,  // where clients connect

@@ -21,6 +21,14 @@ data Committed is Json { version: Int }
 // Reads an update up to its COMMIT, and commits it. After a failure the caller has to close the
 // connection, since the rest of the update may already be on its way.
 pub fn receive_update(edit connection: listener.Connection, token: Str, tokens: config.Tokens) {
+  // All that was read up to the COMMIT is committed together, and nothing else is.
+  claim state.commit.calls.size <= 1
+  claim before state.commit(update) {
+    last read_changes returned staged and identical(staged, update)
+  }
+
+  claim if succeeds { state.commit returned _ }
+
   supplier = match auth_throttle.verify_token_text(connection.socket, token, tokens) {
     :valid(name) => name
     :invalid => fail Rejection.bad_token
