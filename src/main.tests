@@ -98,12 +98,36 @@ test "an address is entered from its number to its town, by alternate names" {
   })
 }
 
+test "whatever is offered can be sent back, and an odd name arrives as it was written" {
+  with_server(() => {
+    name = each("Bad Tölz", "A\"b\\c\nd\r", "US$ 1", "12½", "서울 ながさき", "दिल्ली", "𠮷野")
+    place = bath.replace(`"Bath"`, json.encode(Text(name)))
+    expect update("supplier", [place, circus]) == `{"version":1}`
+
+    var shown = screen_after("display", ["OPEN 1"])
+    while shown.next.char_list().last() is some(letter) {
+      typed = "{shown.typed.town}{letter}"
+      shown = screen_after("display", ["TYPE {letter}"])
+      expect shown.typed.town == typed and shown.count == 3 and shown.rows[0].town == name
+    }
+
+    expect shown.typed.town.ends_with("$")
+  })
+}
+
 test "backspace brings back the same screen, scrolled to the same place" {
   with_map(() => {
     before = screen_after("display", ["OPEN 2", "GOTO 3", "SCROLL -1"])
     expect before.top == 2 and before.rows.map(row => row.number) == ["12", "1"]
     expect screen_after("display", ["TYPE b", "SCROLL 1", "FIELD street"]).count == 3
     expect screen_after("display", ["BACK"]) == before
+  })
+}
+
+test "GOTO counts from the top of the list, and SCROLL from the window" {
+  with_map(() => {
+    expect screen_after("display", ["OPEN 1", "SCROLL 2", "GOTO 1"]).top == 1
+    expect screen_after("display", ["SCROLL 2"]).top == 3
   })
 }
 
@@ -232,5 +256,49 @@ test "whatever fails, an update happens whole or not at all, and a confirmed one
       `{"version":1,"towns":2}` => expect reply != `{"error":"not_saved"}`
       status => expect status == `{"version":0,"towns":0}` and reply != `{"version":1}`
     }
+  })
+}
+
+// By now the atlas from startup has been let go, so only the store has one.
+test "whatever fails in a later update, the map is whole, and an open entry is left alone" {
+  with_map(() => {
+    before = screen_after("display", ["OPEN 9"])
+    reply = simulate(() => update("supplier", ["DROP_TOWN bath", shambles.replace("35", "36")]))
+    still_open = send("display", "SCROLL 0")  // It's empty if the server went down.
+    if not still_open.is_empty() { expect json.decode<Screen>(still_open) == before }
+
+    now = screen_after("later", ["OPEN 9"])
+    if now.version == 1 {
+      expect now == before and reply != `{"version":2}`
+    } else {
+      expect now.version == 2 and reply != `{"error":"not_saved"}`
+      expect now.rows.map(row => row.id) == [("york", "1", "1"), ("york", "1", "36")]
+    }
+
+    // What a display has been shown is on disk.
+    power_loss()
+    start([])
+    expect screen_after("last", ["OPEN 9"]) == now
+  })
+}
+
+test "when a town is dropped as a street is added to it, the server can still restart" {
+  with_map(() => {
+    crescent = `STREET {"town":"bath","id":"2","names":["Crescent"],"houses":[["1"]]}`
+    replies = simulate(
+      only: [],
+      () => tasks.all(
+        () => update("dropper", ["DROP_TOWN bath"]),
+        () => update("adder", [crescent]),
+      ),
+    )
+    expect replies is (`{"version":3}`, `{"version":2}`)
+      | (`{"version":2}`, `{"error":"no_such_town"}`)
+
+    before = screen_after("display", ["OPEN 9"])
+    expect before.rows.map(row => row.town) == ["York", "York"]
+    power_loss()
+    start([])
+    expect screen_after("later", ["OPEN 9"]) == before
   })
 }
