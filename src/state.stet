@@ -211,8 +211,25 @@ fn State.save(edit self, change: Change) {
     }
     :drop_town(id) => {
       @towns.remove(id)
-      _ = @streets.remove_range(:under(id))
+      @remove_streets_of(id)
     }
     :drop_street(town, id) => @streets.remove((town, id))
+  }
+}
+
+// `remove_range` would gather the rows that it removes, and a drop has to work when memory is
+// short.
+fn State.remove_streets_of(edit self, town: Id) {
+  claim identical(@towns, old @towns)
+  claim every key: (Id, Id) {
+    identical(@streets.row(key), if key.0 == town { none } else { (old @streets).row(key) })
+  }
+
+  for key in @streets.keys_in(:under(town)) {
+    invariant every other: (Id, Id) {
+      other.0 == town or identical(@streets.row(other), (old @streets).row(other))
+    }
+
+    @streets.remove(key)
   }
 }
