@@ -157,6 +157,24 @@ test "an entry keeps its map through an update, and the next entry gets the new 
   })
 }
 
+test "an entry outlasts an update on its own connection" {
+  with_map(() => {
+    before = screen_after("display", ["OPEN 5", "TYPE b"])
+    expect update("display", ["DROP_TOWN bath"]) == `{"version":2}`
+    expect screen_after("display", ["SCROLL 0"]) == before
+  })
+}
+
+test "an entry is kept through silence, for up to an hour" {
+  with_map(() => {
+    before = screen_after("display", ["OPEN 5", "TYPE b"])
+    scenarios.wait(58m)
+    expect screen_after("display", ["SCROLL 0"]) == before
+    scenarios.wait(62m)
+    expect write_bytes("display", "", 1s).is_closed()
+  })
+}
+
 test "displays that type while an update commits each see one whole version" {
   with_map(() => {
     (screens, reply) = simulate(
@@ -224,6 +242,25 @@ test "an update that has a bad line, or is abandoned, changes nothing" {
     for line in ["UPDATE {token}", york] { _ = send("c", line) }
     close("c")
     expect send("display", "STATUS") == `{"version":0,"towns":0}`
+  })
+}
+
+test "an update that has a name or a house that's refused changes nothing" {
+  (line, error) = each(
+    (bath.replace("Bath", "?"), "unspellable_name"),
+    (bath.replace("Bath", "N ".repeat(11)), "too_many_spellings"),
+    (shambles.replace("35", "1"), "duplicate_house"),
+  )
+  with_server(() => {
+    expect update("supplier", [york, line, shambles]) == `{"error":"` + error + `"}`
+    expect send("display", "STATUS") == `{"version":0,"towns":0}`
+  })
+}
+
+test "after a sync fails, a supplier is told that its update may have been saved" {
+  with_map(() => {
+    set_disk_fault(:error)
+    expect update("supplier", ["DROP_TOWN bath"]) == `{"error":"maybe_saved"}`
   })
 }
 

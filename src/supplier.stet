@@ -46,6 +46,15 @@ pub fn receive_update(edit connection: listener.Connection, token: Str, tokens: 
 }
 
 fn read_changes(edit connection: listener.Connection) -> Update {
+  // No line is skipped: one that's at fault ends the whole update.
+  claim if succeeds {
+    protocol.parse_in_update never failed and Update.add never failed
+  }
+
+  claim if succeeds {
+    result.changes.size == protocol.parse_in_update.calls.size - 1
+  }
+
   var update = Update.new(), size = 0
   loop {
     connection.send("{json.encode(Staged { staged: update.changes.size })}\n")
@@ -63,6 +72,9 @@ fn read_changes(edit connection: listener.Connection) -> Update {
 }
 
 fn rejection_for(failure: error.Error) -> Rejection {
+  // A supplier is only told that nothing was saved if that's certain.
+  claim (result is :maybe_saved) == not failure.had_no_effect()
+
   if not failure.had_no_effect() { return :maybe_saved }
   if failure.status == 413 { :update_too_large } else { :not_saved }
 }
