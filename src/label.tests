@@ -33,3 +33,12 @@ test "any name is either refused, or can be typed to its end as it folds" (names
   label = Label.of_place(names) catch _ { return }
   for name in names { expect label.fits("{letters.fold_name(name)}$".char_list()) }
 }
+
+test "a place is abbreviated, and a house isn't" {
+  expect Label.of_place(["12 E"]).fits("12 east".char_list())
+  expect not Label.of_house(["12 E"]).fits("12 east".char_list())
+}
+
+test "a label sorts by its main name" {
+  expect Label.of_place(["Aachen", "Oche"]).sort_key < Label.of_place(["Köln", "Cologne"]).sort_key
+}

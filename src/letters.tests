@@ -4,6 +4,7 @@ test "case and accents are dropped" {
   expect fold_name("Łódź") == "lodz"
   expect fold_name("İSTANBUL Işık") == "istanbul isik"
   expect fold_name("Straße Ærø Þórshöfn") == "strasse aero thorshofn"
+  expect fold_name("Œuilly Ħamrun Ŧ") == "oeuilly hamrun t"
   expect fold_name("Hà Nội Đống Đa") == "ha noi dong da"
 }
 
@@ -17,6 +18,8 @@ test "other scripts keep their letters" {
 test "punctuation separates words, except for an apostrophe" {
   expect fold_name("  Saint-Étienne (Loire) ") == "saint etienne loire"
   expect fold_name("St. Mary's l’Église d´Or") == "st marys leglise dor"
+  expect fold_name("Hawaiʻi Oʼa‘h`u Haupt\u{ad}weg") == "hawaii oahu hauptweg"
+  expect fold_name("12⅓") == "12 1 3"
   expect fold_name("12/3") == "12 3"
   expect fold_name("12½") == "12 1 2"
   expect fold_name("- $ -") == ""

@@ -6,6 +6,33 @@ test "a word can be typed short or in full, however the map writes it" {
   expect of_place("North Avenue") == ["north avenue", "north ave", "n avenue", "n ave"]
 }
 
+test "every abbreviation works both ways, where it can stand" {
+  first = ["saint st", "sankt st", "sainte ste", "mount mt", "fort ft", "doctor dr", "doktor dr"]
+  last = ["street st", "road rd", "drive dr", "lane ln", "court ct", "platz pl"]
+  either = [
+    "avenue ave", "boulevard blvd", "highway hwy", "place pl", "square sq", "north n", "south s",
+    "east e", "west w",
+  ]
+  for (pairs, can_begin, can_end) in [
+    (first[..], true, false),
+    (last[..], false, true),
+    (either[..], true, true),
+  ] {
+    for pair in pairs {
+      words = pair.words().list()
+      for (written, typed) in [(words[0], words[1]), (words[1], words[0])] {
+        expect of_place("{written} x").has("{typed} x") == can_begin
+        expect of_place("x {written}").has("x {typed}") == can_end
+        expect of_place("x {written} x").has("x {typed} x")
+      }
+    }
+  }
+
+  // One more could take a name that's already saved over `max_per_name`, and then the server
+  // wouldn't start. So try a new one on a copy of the real map.
+  expect Abbreviation.all.size == first.size + last.size + either.size
+}
+
 test "only whole words are abbreviated" {
   expect of_place("Broadway") == ["broadway"]
   expect of_place("Northampton") == ["northampton"]
@@ -22,6 +49,8 @@ test "St is a saint before a word, and a street after one" {
 test "an umlaut can be dropped or typed as two letters" {
   expect of_place("Köln") == ["koln", "koeln"]
   expect of_place("A\u{30a}rhus") == ["arhus", "aarhus"]
+  expect of_place("Tromsø") == ["tromso", "tromsoe"]
+  expect of_place("ÄLMHULT") == ["almhult", "aelmhult"]
   expect of_place("Mühlstraße") == ["muhlstrasse", "muhlstr", "muehlstrasse", "muehlstr"]
 }
 
