@@ -105,9 +105,11 @@ proof fn street_is_same(
       house.begins_with(longer.number) == house.begins_with(query.number)
     }
 
-    prove identical(
-      street.houses.filter(house => house.begins_with(longer.number)),
-      street.houses.filter(house => house.begins_with(query.number)),
+    // Without this lemma, the proof takes a long search.
+    filter_same(
+      street.houses,
+      house => house.begins_with(longer.number),
+      house => house.begins_with(query.number),
     )
   }
 }
