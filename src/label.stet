@@ -62,14 +62,6 @@ fn spell(names: Names, spellings_of: fn(Str) -> List<Text> fails Rejection) -> L
 
   var found = List<Spelling>(), seen = Set<Text>()
   for at, name in names {
-    invariant every text in seen {
-      any spelling in found { spelling.spells(text) }
-    }
-
-    invariant every earlier in names[..at] {
-      every text in spellings_of(earlier) { seen.has(text) }
-    }
-
     invariant every spelling in found {
       spelling.name < at
         and any text in spellings_of(names[spelling.name]) { spelling.spells(text) }

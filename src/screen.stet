@@ -100,11 +100,6 @@ fn text_of(letters: [Char]) -> Text {
   claim has_letters(result, letters)
 
   var text = ""
-  for at, letter in letters {
-    invariant has_letters(text, letters[..at])
-
-    text.push_char(letter)
-  }
-
+  for letter in letters { text.push_char(letter) }
   text
 }

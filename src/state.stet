@@ -132,7 +132,6 @@ fn State.read_atlas(self) -> Atlas {
   empty = Atlas.empty()
   var labeler = Labeler.new(), edits = List<Edit>()
   for row in @towns.all() {
-    invariant empty.allows(edits)
     invariant every key: (Id, Id) { empty.street_after(edits, key.0, key.1) is none }
     invariant every id: Id {
       _rest.rows_left().has(id) or is_same_town(@towns.row(id), empty.town_label_after(edits, id))
@@ -183,11 +182,8 @@ fn State.apply(edit self, update: Update, at_startup: Frozen<Atlas>?) -> Int {
   @atlases.put(latest, Frozen.of(map.edited(update.edits, @version)))
   for at, change in update.changes {
     invariant if (old self).agrees_with(map.value) { @agrees_after(map.value, update.edits[..at]) }
-    invariant @is_no_worse_than(old self)
 
-    spec earlier = self
     @save(change)
-    proof one_more_change(earlier, self, map.value, update.edits, at, change)
   }
 
   @version

@@ -93,16 +93,12 @@ fn Labeler.street(edit self, street: StreetData) -> Street {
   }
 
   refuse_duplicates(street.houses)
-  prove street.houses.all_distinct(names => names[0])
   houses = street.houses.map(names => @house_label(names))
-  prove every at, house in houses { house.names == street.houses[at] }
   prove houses.map(house => house.names) == street.houses
   prove every house in houses { is_house(house.value) }
   spec unsorted = houses
   made = Street(street.id, Label.of_place(street.names), houses)
   proof permutation_map(made.houses, unsorted, house => house.names)
-  prove is_place(made.label, street.names)
-  prove every house in made.houses { is_house(house.value) }
   made
 }
 

@@ -62,11 +62,6 @@ proof fn fits_less(label: Label, typed: [Char], letters: [Char]) {
   claim if label.begins_with(typed + letters) { label.begins_with(typed) }
 }
 
-proof fn street_has_matches(town: Frozen<Town>, street: Frozen<Street>, query: Query) {
-  claim (search.matches_in_street(town, street, query).size > 0)
-    == street_reaches(street.value, query.street, query.number)
-}
-
 pub proof fn finds_when_leading_on(
   atlas: Atlas,
   query: Query,
@@ -98,13 +93,7 @@ proof fn street_is_same(
     search.matches_in_street(town, street, query),
   )
 
-  street_has_matches(town, street, query)
-  street_has_matches(town, street, longer)
   if street_reaches(street.value, query.street, query.number) {
-    prove every house in street.houses {
-      house.begins_with(longer.number) == house.begins_with(query.number)
-    }
-
     // Without this lemma, the proof takes a long search.
     filter_same(
       street.houses,
@@ -183,19 +172,16 @@ spec fn is_spelled(label: Label, whole: [Char]) -> Bool {
 proof fn begins_a_whole(label: Label, typed: [Char]) {
   claim label.begins_with(typed)
     == any whole: Letters { is_spelled(label, whole) and typed.is_prefix_of(whole) }
-
-  prove every spelling in label.spellings { is_spelled(label, spelling.letters) }
 }
 
 proof fn town_leads_to_a_whole(town: Town, query: Query, field: Field, letters: [Char]) {
   claim town_leads_on(town, query, field, letters) == any whole: Letters {
     town_has_whole(town, query, field, whole) and (query.typed(field) + letters).is_prefix_of(whole)
-  } by {
-    cases field
   }
 
   typed = query.typed(field) + letters
   if field is :town {
+    // In each case, the whole is a spelling of the label that's being typed.
     begins_a_whole(town.label.value, typed)
   } else if town.streets.first_where(each => street_leads_on(each.value, query, field, letters))
       is some(street) {
@@ -223,14 +209,7 @@ proof fn keeps_each_whole(atlas: Atlas, query: Query, field: Field, letters: [Ch
     if is_whole(atlas, query, field, whole) and query.typed(field).is_prefix_of(whole) {
       (query.typed(field) + letters).is_prefix_of(whole)
     }
-  } by {
-    cases field
   }
-}
-
-// This is what the end mark is for.
-proof fn no_spelling_begins_another(a: Letters, b: Letters) {
-  claim if a.is_prefix_of(b) { a == b }
 }
 
 proof fn forced_when_kept(atlas: Atlas, query: Query, field: Field, letters: [Char]) {
@@ -258,10 +237,10 @@ proof fn forced_when_kept(atlas: Atlas, query: Query, field: Field, letters: [Ch
       leads_to_a_whole(atlas, query, field, whole[typed.size..])
       prove leads_on(atlas, query, field, whole[typed.size..])
       prove letters.is_prefix_of(whole[typed.size..]) or whole[typed.size..].is_prefix_of(letters)
+
+      // No spelling begins another, which is what the end mark is for.
       prove every other: Letters {
         if whole.is_prefix_of(other) { whole == other }
-      } by {
-        no_spelling_begins_another(whole, other)
       }
     }
   }
@@ -284,10 +263,7 @@ proof fn only_letter_is_forced(atlas: Atlas, query: Query, field: Field, choices
       leads_to_a_whole(atlas, query, field, [other[0]])
       prove choices.next.has(other[0])
     }
-
-    prove is_forced(atlas, query, field, [only])
   } else if choices.completion.first() is some(first) {
-    prove is_forced(atlas, query, field, [first])
     prove choices.next.has(first)
     prove every letter in choices.next {
       leads_on(atlas, query, field, [letter]) and letter == first

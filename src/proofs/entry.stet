@@ -29,10 +29,7 @@ pub fn destination_can_be_typed(
   claim succeeds and result
 
   var entry = Entry(atlas, rows)
-  for at, field in fields {
-    invariant identical(entry.atlas, atlas) and is_on_the_way(entry.view.query, address)
-    invariant every done in fields[..at] { entry.view.query.typed(done) == address.typed(done) }
-
+  for field in fields {
     entry.press(:focus(field))
     finish_field(edit entry, destination, address)
   }

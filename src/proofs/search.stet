@@ -18,16 +18,6 @@ spec fn Destination.fits_in_street(
     and @house.begins_with(query.number)
 }
 
-proof fn street_matches_fit(
-  town: Frozen<Town>,
-  street: Frozen<Street>,
-  query: Query,
-  destination: Destination,
-) {
-  claim matches_in_street(town, street, query).has(destination)
-    == destination.fits_in_street(town, street, query)
-}
-
 proof fn town_matches_fit(town: Frozen<Town>, query: Query, destination: Destination) {
   claim matches_in_town(town, query).has(destination)
     == (destination.is_in(town) and destination.fits(query))
@@ -35,8 +25,6 @@ proof fn town_matches_fit(town: Frozen<Town>, query: Query, destination: Destina
   prove every street in town.streets {
     matches_in_street(town, street, query).has(destination)
       == destination.fits_in_street(town, street, query)
-  } by {
-    street_matches_fit(town, street, query, destination)
   }
 }
 
@@ -71,7 +59,6 @@ proof fn streets_are_listed_once(town: Frozen<Town>, streets: [Frozen<Street>], 
     streets_are_listed_once(town, earlier, query)
     houses_are_listed_once(town, last, query)
     prove every destination in listed { destination.street.id != last.id }
-    joined_has_no_repeat(listed, matches_in_street(town, last, query))
   }
 }
 

@@ -59,15 +59,3 @@ spec fn State.follows(self, before: State, change: Change) -> Bool {
       }
     }
 }
-
-proof fn one_more_change(
-  before: State,
-  after: State,
-  map: Atlas,
-  edits: [Edit],
-  at: Int,
-  change: Change,
-) {
-  require 0 <= at < edits.size, change.is_made_by(edits[at]), after.follows(before, change)
-  claim if before.agrees_after(map, edits[..at]) { after.agrees_after(map, edits[..at + 1]) }
-}
