@@ -77,3 +77,17 @@ proof fn remains_on_the_way(atlas: Atlas, query: Query, destination: Destination
 
   search.matches_are_those_that_fit(atlas, query, destination)
 }
+
+// The server calls `pressed`, and the rules for keys are on `press`, so the two have to agree.
+pub fn pressed_is_press(before: Entry, key: Key) -> ProofOnly<Bool> {
+  claim succeeds and result
+
+  var entry = copy before
+  entry.press(key) catch refusal {
+    _ = before.pressed(key) catch other { return proof_only(other == refusal) }
+    return proof_only(false)
+  }
+
+  after = before.pressed(key)
+  proof_only(identical(after, entry))
+}
