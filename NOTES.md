@@ -15,6 +15,8 @@ SPEC.md leaves these open. Each says what the program does for now.
 5. Taking a forced completion never loses a destination.
 6. A map update never changes an entry that I've begun.
 7. A map update happens whole or not at all, and one that was confirmed survives a crash.
+8. I can type any destination on the map to its end, and the screen shows what my entry holds.
+9. Every saved street has its town, so the server restarts on the map that it was serving.
 
 ## Other rules
 - The list is in order of the main names of town, street and house, with numbers compared by value. It keeps that order when a row shows an alternate name.
@@ -25,6 +27,7 @@ SPEC.md leaves these open. Each says what the program does for now.
 - The same abbreviations apply to every town and street, whatever its language, so St Albans is also found as Sankt Albans. Houses aren't abbreviated.
 - Two houses of a street can't have the same main name, apart from case. Towns and streets are told apart by id alone, so two may have the same name.
 - Dropping a town or a street that isn't on the map does nothing, and isn't an error.
+- Dropping a town with several hundred thousand streets can get `update_too_large`. Its streets then have to be dropped first, in several updates.
 - Updates from several suppliers apply in the order in which they commit, and the later one wins.
 - When memory is short, an update that adds or replaces anything gets `not_saved`, and one that only drops things is let through. One that runs out of memory anyway has its connection reset.
 - An entry lasts as long as its connection, which is closed after an hour of silence, an unknown command or a line that's too long.

@@ -63,14 +63,45 @@ A line may have 256 bytes, or 1 MiB in an update. An update may have 16 MiB, so 
 With five million destinations, a typical key takes 1 to 2 ms. The slowest take about 100 ms, when a house number comes before any town. That map needs about 700 MB while it's being updated, and loads in 2 s at startup.
 
 ## What's proved
-These hold of an entry, for any map and any run of keys. A destination *remains* if its town, street and house each have a spelling that begins with what was typed.
-- A character is offered exactly when typing it would leave a destination, and an offered character is always accepted.
-- The count is the number of destinations that remain, and the window is the right part of their list. Each house of the map is in that list once, however many of its names fit.
-- After a character is typed, and any scrolling or change of field, one backspace restores the entry exactly.
-- Taking a completion leaves the same destinations in the same order.
-- No key changes which map an entry is on, and a key that's refused changes nothing.
+A destination *remains* if its town, street and house each have a spelling that begins with what was typed. The proofs are about calls that finish, so they don't rule out a panic, or running out of memory.
 
-The rest is only tested. That includes which spellings a name gets, that a completion is as long as it can be, the order of the list, that updates build the right map with no house in it twice, the parsing of requests and the writing of screens, and tokens. It also includes that an update leaves open entries alone, happens whole or not at all, and survives a crash once it's confirmed. test/country.py runs the built server on five million destinations, at the limits on an update, and out of memory.
+**Entering an address,** on any map and after any run of keys:
+- A character is offered exactly when typing it would leave a destination, and the entry always accepts one that's offered. Any other is typed as it folds, or refused if that leaves nothing.
+- Every destination can be typed to its end with offered characters alone, by any of its spellings, and with the fields in any order.
+- The list has every destination that remains and no other, and no id is in it twice.
+- There's a completion exactly when one character is offered, and it's all that is forced. `COMPLETE` then types it, which leaves the same destinations in the same order.
+- Typing moves the window to the top. `FIELD` chooses the field and keeps the position. `SCROLL` and `GOTO` go where they're asked, or to the nearest end of the list, and change nothing else.
+- After a character is typed, and any scrolling or change of field, one backspace restores the entry exactly.
+- No key changes which map an entry is on, and a key that's refused changes nothing. A key that the entry would accept can still get `busy`.
+
+**The screen:**
+- The reply to `OPEN` or to an accepted key is one line of JSON with that entry's version, field, typed letters, next letters, completion, count, position and rows.
+- Each row has its destination's id, and for each field, a name that has a spelling which begins with what was typed.
+
+**The map:**
+- Each town, street and house has every spelling that's found for each of its names, and no other. Each spelling points at a name that it spells.
+- No town is on the map twice, no street is in a town twice, and no house is in a street twice. Each list is in order of its sort keys.
+- After an update, each town and street is as the latest line about it says, with the houses that were sent, and the rest are as they were. A line that's at fault is never skipped.
+- The map only changes by an update whose token was accepted, and each update is one commit.
+
+**The saved map,** taking the store library's word for what its tables do:
+- Every change leaves each street with its town, and gives a changed map the next version.
+- A map that this build saved is never refused at its startup, and loads as just the towns, streets and houses that were saved.
+- If the map that's searched agrees with the saved one before an update, it does afterward.
+
+### Checked as it runs
+- A spelling ends in one `$` and has no other. Its type checks that as each one is made, and the proofs rely on it. That no name trips the check is only tested.
+- The rules about a street's town and the next version are also checked at every commit.
+
+### Only tested
+- Which spellings and which sort key a name gets, which names are refused, and how a typed character folds.
+- Parsing requests, the words of errors, `STATUS`, and whether a token is the right one.
+- That a connection hands each request to its entry, and keeps that entry until the next, so that updates leave it alone.
+- That `OPEN` and an update are handed the latest map, including the one that was loaded at startup.
+- That a commit happens whole or not at all, and survives a crash once it's confirmed. The tests simulate crashes, power cuts, disk faults and races.
+- Time and memory. test/country.py runs the built server on five million destinations, at the limits on an update, and out of memory.
+
+Nothing checks that a build with other spelling rules can load this one's map. A new abbreviation could take a saved name over 1,024 spellings, and the server would then not start.
 
 ## How it's built
 - **letters**, **spellings** and **label** turn names into what can be typed. The abbreviations are a table in spellings.stet.
