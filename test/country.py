@@ -1,67 +1,18 @@
 #!/usr/bin/env python3
 """Runs the built server on a country's worth of addresses, and on the largest lines and updates
 that it allows. It checks the answers, and prints the times."""
-import json
-import os
 import random
 import shutil
-import socket
-import subprocess
-import threading
 import time
 from concurrent.futures import ThreadPoolExecutor
+
+from harness import Client, line_of, start_server, stop_server, update
 
 TOWNS = 5_000
 STREETS = 200_000  # with 25 houses each, on average
 MAX_LINE = 1 << 20
 MAX_UPDATE = 16 << 20
-PORT = int(os.environ["PORT"])
-TOKEN = "0123456789abcdef0123"
 SYLLABLES = "al berg dorf en feld gar hau in kir lin mühl neu ober rhein see tal wald".split()
-
-
-def start_server(**settings):
-    server = subprocess.Popen(
-        [os.environ["PROGRAM"], "--listen", f"127.0.0.1:{PORT}"],
-        env={**os.environ, "MAP_TOKENS": f"test:{TOKEN}", **settings},
-        stdout=subprocess.PIPE,
-    )
-    assert server.stdout.readline().startswith(b"listening")
-    return server
-
-
-def stop_server(server):
-    server.terminate()
-    assert server.wait(60) == 0
-
-
-class Client:
-    def __init__(self):
-        self.socket = socket.create_connection(("127.0.0.1", PORT), timeout=120)
-        self.replies = self.socket.makefile("rb")
-        self.times = []
-
-    def send(self, line):
-        began = time.monotonic()
-        self.socket.sendall(line.encode() + b"\n")
-        reply = self.replies.readline()
-        self.times.append(time.monotonic() - began)
-        return json.loads(reply)
-
-
-def update(lines):
-    """Sends an update without waiting for each reply. Returns the first that isn't a receipt."""
-    client = Client()
-    text = "\n".join([f"UPDATE {TOKEN}", *lines, "COMMIT\n"]).encode()
-    sender = threading.Thread(target=client.socket.sendall, args=(text,))
-    sender.start()
-    reply = next(json.loads(line) for line in client.replies if not line.startswith(b'{"staged"'))
-    sender.join()
-    return reply
-
-
-def line_of(command, **fields):
-    return f"{command} {json.dumps(fields, ensure_ascii=False, separators=(',', ':'))}"
 
 
 def make_country():
