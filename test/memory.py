@@ -1,36 +1,70 @@
 #!/usr/bin/env python3
-"""Fills the built server's memory, and checks that a restart leaves it as it was."""
+"""Fills the built server's memory with maps of several shapes, and checks that a restart leaves
+the room that there was before it."""
 import itertools
+import shutil
 
 from harness import line_of, start_server, stop_server, update
 
-MEMORY = "400M"
+MEMORY = "300M"
 
 
-def town(number):
-    """Returns the lines of a town in which no two houses have the same number."""
+def houses_named(names):
+    return lambda key: (["Row"], [names(f"{key}/{house}") for house in range(20)])
+
+
+# Each makes a street's names and its houses, from a key that no other street has.
+SHAPES = {
+    "houses with numbers of their own": houses_named(lambda key: [key]),
+    "houses with several names": houses_named(lambda key: [key, f"A {key}", f"Mühle {key}"]),
+    "houses with long names": houses_named(lambda key: [f"東京都千代田区丸の内第一生命本社ビル {key}"]),
+    "streets with one house": lambda key: ([f"Row {key}"], [["1"]]),
+    "streets with many spellings": lambda key: ([f"North St {key} Road", f"Hauptstr {key}"], []),
+}
+
+
+def town(shape, number):
     lines = [line_of("TOWN", id=str(number), names=[f"Town {number}"])]
-    for street in range(500):
-        houses = [[f"{number}/{street}/{house}"] for house in range(20)]
+    for street in range(250):
+        names, houses = shape(f"{number}/{street}")
         lines.append(
-            line_of("STREET", town=str(number), id=str(street), names=["Row"], houses=houses)
+            line_of("STREET", town=str(number), id=str(street), names=names, houses=houses)
         )
     return lines
 
 
-def main():
+def commit(lines):
+    reply = update(lines)
+    assert "version" in reply, reply
+
+
+def check_restart(shape):
     server = start_server(STET_MEMORY=MEMORY)
     try:
-        replies = (update(town(number)) for number in itertools.count())
-        assert next(reply for reply in replies if "error" in reply) == {"error": "not_saved"}
+        for towns in itertools.count():
+            reply = update(town(shape, towns))
+            if "error" in reply:
+                break
+        assert reply == {"error": "not_saved"}
         stop_server(server)
 
+        # Dropping a fifth of the map makes room to put back three quarters of that. So the map has
+        # grown by less than 5%, and the atlas from startup has been let go.
         server = start_server(STET_MEMORY=MEMORY)
-        reply = update(["DROP_TOWN 0"])
-        assert "version" in reply, reply
+        commit([f"DROP_TOWN {number}" for number in range(towns * 20 // 100)])
+        for number in range(towns * 15 // 100):
+            commit(town(shape, number))
         stop_server(server)
     finally:
         server.kill()
+        server.wait()
+        shutil.rmtree("data")
+
+
+def main():
+    for what, shape in SHAPES.items():
+        print(what, flush=True)
+        check_restart(shape)
 
 
 main()
