@@ -17,6 +17,8 @@ pub data Spelling { letters: Letters, name: Size }
 // They end with the end mark, and have no other.
 pub type Letters = List<Char> where it.size >= 2 and it.find(letters.end_mark) == it.size - 1
 
+// Labels are most of the map's memory, so their parts are shrunk to fit. An update's labels would
+// be anyway, as they're frozen, but not those that are made at startup.
 pub type Label {
   pub readonly names: Names,
   pub readonly spellings: List<Spelling>,
@@ -84,13 +86,20 @@ fn spell(names: Names, spellings_of: fn(Str) -> List<Text> fails Rejection) -> L
       }
 
       if text.is_empty() { fail Rejection.unspellable_name }
-      if seen.add(text) {
-        found.push(Spelling { letters: Letters(text.char_list() + [letters.end_mark]), name: at })
-      }
+      if seen.add(text) { found.push(Spelling { letters: letters_of(text), name: at }) }
     }
   }
 
+  found.shrink_to_fit()
   Label { names, spellings: found, sort_key: sort_key(names[0]) }
+}
+
+fn letters_of(text: Str) -> Letters {
+  claim result == text.chars.remaining() + [letters.end_mark]
+
+  var made = text.char_list() + [letters.end_mark]
+  made.shrink_to_fit()
+  Letters(made)
 }
 
 // Puts its length before each run of digits, so that house 9 comes before house 10.
@@ -101,6 +110,7 @@ fn sort_key(name: Str) -> Text {
     for letter in run { key.push_char(letter) }
   }
 
+  key.shrink_to_fit()
   key
 }
 

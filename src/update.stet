@@ -1,4 +1,5 @@
 // A map update: the changes as a supplier sends them, and the edits that they make to an atlas.
+import fnv
 import json { Json }
 import unicode
 import ./atlas { Edit, Id, Street }
@@ -65,11 +66,11 @@ pub spec fn is_street(street: Street, names: Names, houses: [Names]) -> Bool {
 }
 
 // Turns changes into edits. Millions of houses have only a few thousand numbers between them, so
-// it makes one label for each number, and the houses share it.
-pub type Labeler { house_labels: Map<Names, Frozen<Label>> = Map() }
-  // A house never gets another house's label.
-  claim every names, label in @house_labels {
-    Label.of_house(names) returns _ and label.names == names and is_house(label.value)
+// it makes one label for each number, and the houses share it. It finds them by a hash of their
+// names, since copies of the names would leave holes all through the atlas when they were freed.
+pub type Labeler { house_labels: Map<u64, Frozen<Label>> = Map() }
+  claim every _, label in @house_labels {
+    Label.of_house(label.names) returns _ and is_house(label.value)
   }
 
 pub fn Labeler.new() -> Labeler { Labeler {} }
@@ -114,9 +115,10 @@ fn Labeler.house_label(edit self, names: Names) -> Frozen<Label> {
   claim succeeds == (Label.of_house(names) returns _)
   claim if succeeds { result.names == names and is_house(result.value) }
 
-  if @house_labels.get(names) is some(label) { return label }
+  hash = fnv.hash_64(names.join("\n"))
+  if @house_labels.get(hash) is some(label) and label.names == names { return label }
   label = Frozen.of(Label.of_house(names))
-  @house_labels[names] = label
+  @house_labels[hash] = label
   label
 }
 

@@ -6,7 +6,7 @@ import shutil
 
 from harness import line_of, start_server, stop_server, update
 
-MEMORY = "300M"
+MEMORY = "170M"
 
 
 def houses_named(names):
