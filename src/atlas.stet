@@ -151,9 +151,15 @@ pub fn Atlas.edited(self, edits: [Edit], version: Int) -> Atlas {
   Atlas { version, towns: draft.finish() }
 }
 
-// A map that's being edited. Once a town's streets are in `streets`, the list in `towns` is stale.
-type Draft { towns: Map<Text, Frozen<Town>>, streets: Map<Text, Map<Text, Frozen<Street>>> = Map() }
+// A map that's being edited. What `labels` and `streets` have for a town overrides what's in
+// `towns`, so that a town is only rebuilt once, however many edits it gets.
+type Draft {
+  towns: Map<Text, Frozen<Town>>,
+  labels: Map<Text, Frozen<Label>> = Map(),
+  streets: Map<Text, Map<Text, Frozen<Street>>> = Map(),
+}
   claim every id, town in @towns { town.id == id }
+  claim every id, _ in @labels { @towns.has(id) }
   claim every id, _ in @streets { @towns.has(id) }
   claim every _, by_id in @streets {
     every id, street in by_id { street.id == id }
@@ -182,12 +188,16 @@ fn Draft.apply(edit self, change: Edit) {
 
   match change {
     :put_town(id, label) => {
-      streets = if @towns.get(id) is some(town) { copy town.streets } else { [] }
-      @towns[id] = Frozen.of(Town { id, label, streets })
+      if @towns.has(id) {
+        @labels[id] = label
+      } else {
+        @towns[id] = Frozen.of(Town { id, label, streets: [] })
+      }
     }
     :put_street(town, street) => @streets_to_edit(town).put(street.id, street)
     :drop_town(id) => {
       @towns.swap_remove(id)
+      @labels.swap_remove(id)
       @streets.swap_remove(id)
     }
     :drop_street(town, id) => if @towns.has(town) { @streets_to_edit(town).swap_remove(id) }
@@ -217,7 +227,9 @@ fn Draft.finish(self) -> List<Frozen<Town>> {
     if @streets.get(id) is some(by_id) {
       var streets = by_id.values()
       streets.sort_by(street => (street.label.sort_key[..], street.id[..]))
-      towns.push(Frozen.of(Town { id: town.id, label: town.label, streets }))
+      towns.push(Frozen.of(Town { id: town.id, label: @labels.get(id) else town.label, streets }))
+    } else if @labels.get(id) is some(label) {
+      towns.push(Frozen.of(Town { id: town.id, label, streets: town.streets }))
     } else {
       towns.push(town)
     }

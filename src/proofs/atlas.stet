@@ -1,7 +1,9 @@
 // The map that a draft stands for.
 part of atlas
 
-spec fn Draft.town_label(self, id: Str) -> Frozen<Label>? { @towns.get(id)?.label }
+spec fn Draft.town_label(self, id: Str) -> Frozen<Label>? {
+  @labels.get(id) else @towns.get(id)?.label
+}
 
 spec fn Draft.street(self, town: Str, id: Str) -> Frozen<Street>? {
   if @streets.get(town) is some(by_id) { by_id.get(id) } else { (try @towns.get(town)).street(id) }
