@@ -64,3 +64,9 @@ test "a town or a street that's put twice is on the map once, and namesakes are 
   ])
   expect addresses(atlas) == ["Bath, Circus 2", "Bath, Circus 3", "Bath, Circus 4"]
 }
+
+test "a house number is in its place, even with leading zeros or in another script" {
+  numbers = each(["1", "02", "3", "007", "10"][..], ["٢", "٩", "١٠"][..])
+  atlas = atlas_of([town("1", "York"), street("1", "1", "Row", numbers.reversed())])
+  expect addresses(atlas) == numbers.map(number => "York, Row {number}")
+}
