@@ -24,6 +24,37 @@ test "names sort without their accents, and numbers by their value" {
   expect names.reversed().sorted_by(name => sort_key(name)) == names
 }
 
+table Digits | zero: Char {
+  latin      | '0'
+  arabic     | '٠'
+  persian    | '۰'
+  hindi      | '०'
+  wide       | '０'
+}
+
+data Numeral { value: u16, leading_zeros: u8, digits: Digits }
+
+fn Numeral.text(self) -> Text {
+  var text = ""
+  for digit in "{"0".repeat(@leading_zeros % 4)}{@value}".bytes {
+    text.push_char(Char.of(u32(Int(@digits.zero) + (digit - '0'))) else panic("it's a digit"))
+  }
+
+  text
+}
+
+test "names that differ in their numbers are in order of value, however those are written" (
+  a: (Numeral, Numeral),
+  b: (Numeral, Numeral),
+  is_first_the_same: Bool,
+) {
+  b_first = if is_first_the_same { Numeral { ..b.0, value: a.0.value } } else { b.0 }
+  (before, between) = each(("", "-"), ("Route ", " Exit "), ("B", "a"))
+  a_key = sort_key("{before}{a.0.text()}{between}{a.1.text()}")
+  b_key = sort_key("{before}{b_first.text()}{between}{b.1.text()}")
+  expect (a_key < b_key) == ((a.0.value, a.1.value) < (b_first.value, b.1.value))
+}
+
 test "a spelling has one end mark, which comes last" {
   expect Letters.of("a$".char_list()) is not none
   expect Letters.of(each("", "$", "a", "$a", "a$$", "a$b$").char_list()) is none
