@@ -1,4 +1,5 @@
 // What one town, street or house is called, and every way to type that.
+import unicode
 import ./letters
 import ./rejection { Rejection }
 import ./spellings
@@ -102,12 +103,19 @@ fn letters_of(text: Str) -> Letters {
   Letters(made)
 }
 
-// Puts its length before each run of digits, so that house 9 comes before house 10.
+// Writes each number in ASCII with no leading zeros, after its length, so that house 9 comes before
+// house 10.
 fn sort_key(name: Str) -> Text {
   var key = ""
-  for run in letters.fold_name(name).char_list().chunks_by(letter => letter.is_digit()) {
-    if run[0].is_digit() { key.add(run.size.zero_pad(3)) }
-    for letter in run { key.push_char(letter) }
+  for run in letters.fold_name(name).char_list().chunks_by(letter => unicode.is_digit(letter)) {
+    if unicode.is_digit(run[0]) {
+      digits = run.filter_map(digit => unicode.digit_value(digit))
+      significant = digits[(digits.find_where(digit => digit > 0) else digits.size)..]
+      key.add(significant.size.zero_pad(3))
+      for digit in significant { key.add_int(digit) }
+    } else {
+      for letter in run { key.push_char(letter) }
+    }
   }
 
   key.shrink_to_fit()
