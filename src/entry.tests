@@ -27,6 +27,12 @@ test "a character can be typed as it's written, and one backspace undoes it" {
   expect entry.view.query.street == "ost a".char_list()
 }
 
+test "a fraction can be typed after a space" {
+  var entry = Entry(Frozen.of(atlas_of([town("1", "Waco"), street("1", "1", "Elm", ["12 ½"])])), 1)
+  entry.press(:focus(:number))
+  entry.type_text("12 ½$")
+}
+
 test "a key that can't be used changes nothing" {
   var entry = new_entry()
   entry.type_text("g")
