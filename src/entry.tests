@@ -33,6 +33,25 @@ test "a fraction can be typed after a space" {
   entry.type_text("12 ½$")
 }
 
+// Few characters fold to more than one letter, and random names seldom have them, so this tries
+// all.
+test "a character that stands for several can be typed wherever a name has it" {
+  var refused = List<Text>()
+  for code in 0..0x2_0000 {
+    character = Char.of(u32(code)) else continue
+    if letters.fold("{character}").char_count() < 2 { continue }
+    for before in ["", "a", "a "] {
+      // Punctuation may be refused where it would make a second space.
+      if before != "a" and letters.fold_name("{character}").is_empty() { continue }
+      name = "{before}{character}z"
+      var entry = Entry(Frozen.of(atlas_of([town("1", name), street("1", "1", "Row", ["1"])])), 1)
+      entry.type_text("{name}$") catch _ { refused.push(name) }
+    }
+  }
+
+  expect refused == []
+}
+
 test "a key that can't be used changes nothing" {
   var entry = new_entry()
   entry.type_text("g")
