@@ -94,7 +94,10 @@ pub fn Entry.press(edit self, key: Key) {
   claim if key is :type_character(character) and not (old @view.choices.next).has(character) {
     if character == letters.end_mark {
       fails :not_offered
-    } else if letters.for_character(character) returns folded {
+    } else if letters.for_character(
+      character,
+      (old @view.query).typed(old @view.field),
+    ) returns folded {
       if folded.size > 0
           and choices.leads_on(@atlas.value, old @view.query, old @view.field, folded) {
         succeeds and @view.query.extends(old @view.query, old @view.field, folded)
@@ -172,7 +175,7 @@ fn Entry.last_top(self) -> Int { max(@view.count - @rows, 0) }
 // A keyboard may send a character that the knob doesn't have, such as Ü for u, or ß for ss.
 fn Entry.letters_for(self, character: Char) -> List<Char> {
   if @view.choices.next.has(character) or character == letters.end_mark { return [character] }
-  letters.for_character(character)
+  letters.for_character(character, @view.query.typed(@view.field))
 }
 
 fn Entry.type_letters(edit self, typed: [Char]) {

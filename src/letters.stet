@@ -9,8 +9,17 @@ pub const end_mark = '$'
 // Folds a whole name, leaving one space between its words.
 pub fn fold_name(name: Str) -> Text { fold(name).words().list().join(" ") }
 
-// Returns the letters that a keyboard's character types.
-pub fn for_character(character: Char) -> List<Char> { fold("{character}").char_list() }
+// Returns the letters that a keyboard's character adds to those that were typed. As in a name, a
+// space can only follow a word.
+pub fn for_character(character: Char, typed: [Char]) -> List<Char> {
+  var added = List<Char>(), previous = typed.last() else ' '
+  for letter in fold("{character}").chars {
+    if letter != ' ' or previous != ' ' { added.push(letter) }
+    previous = letter
+  }
+
+  added
+}
 
 // Folds text, leaving a space for each character that separates words.
 pub fn fold(text: Str) -> Text {
