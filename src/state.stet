@@ -115,6 +115,14 @@ pub fn latest_atlas() -> Frozen<Atlas> { database.state().atlas(Startup.get()) }
 
 // Returns the map's new version, once that's on disk.
 pub fn commit(update: Update) -> Int {
+  // It's this update that's applied, and the version is the one that it made.
+  claim before State.apply(_, applied, _) { identical(applied, update) }
+  claim if succeeds {
+    any State.apply(_, _, _) returned made { made == result }
+  }
+
+  claim if succeeds { Startup.release called }
+
   at_startup = Startup.get()
   version = database.change(rules.no_caller(), (state, _) => state.apply(update, at_startup))
   Startup.release()

@@ -53,6 +53,16 @@ fn read_changes(edit connection: listener.Connection) -> Update {
 
   claim if succeeds {
     result.changes.size == protocol.parse_in_update.calls.size - 1
+      and listener.Connection.read_line.calls.size == protocol.parse_in_update.calls.size
+  }
+
+  // Each change that's staged is the one that was parsed from the whole of the latest line.
+  claim before protocol.parse_in_update(parsed) {
+    last listener.Connection.read_line returned received and received == parsed
+  }
+
+  claim before Update.add(_, staged) {
+    last protocol.parse_in_update returned :add(parsed) and identical(parsed, staged)
   }
 
   var update = Update.new(), size = 0
