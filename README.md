@@ -55,7 +55,7 @@ A name is found by its start, with or without abbreviations (Abbey Rd, Saint Alb
 | `DROP_TOWN town`, `DROP_STREET town street` | Removes one by its id, with all that's in it |
 | `COMMIT` | Makes the changes in order, and replies `{"version":n}` once they're on disk |
 
-An error discards the update and closes the connection, and closing it yourself abandons the update. After `maybe_saved`, or no reply, it may have been committed, and you can send it again.
+An error discards the update and closes the connection, and closing it yourself abandons the update. After `maybe_saved`, or no reply, it may have been committed, and you can send it again. If it was, and it puts a street in a town that it later drops, the repeat gets `no_such_town` and changes nothing.
 
 ### Limits
 A line may have 256 bytes, or 1 MiB in an update. An update may have 16 MiB, so send a large map in several. An id is 1 to 64 printable ASCII characters with no space. A town, a street or a house may have 64 names of 200 bytes, and a name 1,024 spellings.
@@ -80,8 +80,8 @@ A destination *remains* if its town, street and house each have a spelling that 
 
 **The map:**
 - Each town, street and house has every spelling that's found for each of its names, and no other. Each spelling points at a name that it spells.
-- No town is on the map twice, no street is in a town twice, and no house is in a street twice. Each list is in order of its sort keys.
-- After an update, each town and street is as the latest line about it says, with the houses that were sent, and the rest are as they were. A line that's at fault is never skipped.
+- No town's id is on the map twice, no street's id is in a town twice, and no house's main name is in a street twice. Each list is in order of its sort keys.
+- After an update, each town and street is as the latest line about it says, with the houses that were sent, and the rest are as they were. No line is skipped, even one that's at fault.
 - The map only changes by an update whose token was accepted, and each update is one commit.
 
 **The saved map,** taking the store library's word for what its tables do:
@@ -95,11 +95,11 @@ A destination *remains* if its town, street and house each have a spelling that 
 
 ### Only tested
 - Which spellings and which sort key a name gets, which names are refused, and how a typed character folds.
-- Parsing requests, the words of errors, `STATUS`, and whether a token is the right one.
+- Parsing requests, the words of errors, the replies to `STATUS` and to an update's lines, and whether a token is the right one.
 - That a connection hands each request to its entry, and keeps that entry until the next, so that updates leave it alone.
 - That `OPEN` and an update are handed the latest map, including the one that was loaded at startup.
 - That a commit happens whole or not at all, and survives a crash once it's confirmed. The tests simulate crashes, power cuts, disk faults and races.
-- Time and memory. test/country.py runs the built server on five million destinations, at the limits on an update, and out of memory.
+- Time and memory. test/country.py runs the built server on five million destinations, at the limits on an update, and out of memory. test/memory.py restarts it when it's full, and test/update_time.py times mixtures of lines on a large town.
 
 Nothing checks that a build with other spelling rules can load this one's map. A new abbreviation could take a saved name over 1,024 spellings, and the server would then not start.
 

@@ -49,7 +49,7 @@ pub fn Town.prefetch_houses(self) {
   for street in @streets { street.houses.prefetch(0) }
 }
 
-// Dropping what isn't there does nothing, so an update can safely be sent twice.
+// Dropping what isn't there does nothing, so a drop can safely be sent twice.
 pub type Edit =
   | put_town(id: Id, label: Frozen<Label>)
   | put_street(town: Id, street: Frozen<Street>)
