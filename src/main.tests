@@ -297,10 +297,14 @@ test "whatever fails, an update happens whole or not at all, and a confirmed one
 }
 
 // By now the atlas from startup has been let go, so only the store has one.
-test "whatever fails in a later update, the map is whole, and an open entry is left alone" {
+fn check_later_update(replay: Str = "") {
+  updated: List<(Text, Text, Text)> = [("york", "1", "1"), ("york", "1", "36")]
   with_map(() => {
     before = screen_after("display", ["OPEN 9"])
-    reply = simulate(() => update("supplier", ["DROP_TOWN bath", shambles.replace("35", "36")]))
+    reply = simulate(replay: replay, () => update("supplier", [
+      "DROP_TOWN bath",
+      shambles.replace("35", "36"),
+    ]))
     still_open = send("display", "SCROLL 0")  // It's empty if the server went down.
     if not still_open.is_empty() { expect json.decode<Screen>(still_open) == before }
 
@@ -309,14 +313,30 @@ test "whatever fails in a later update, the map is whole, and an open entry is l
       expect now == before and reply != `{"version":2}`
     } else {
       expect now.version == 2 and reply != `{"error":"not_saved"}`
-      expect now.rows.map(row => row.id) == [("york", "1", "1"), ("york", "1", "36")]
+      expect now.rows.map(row => row.id) == updated
     }
 
-    // What a display has been shown is on disk.
+    // What a display has been shown is on disk, though a commit with no reply may have followed it.
     power_loss()
     start([])
-    expect screen_after("last", ["OPEN 9"]) == now
+    last = screen_after("last", ["OPEN 9"])
+    if now.version == 1 and last.version == 2 and not reply.contains("error") {
+      expect last.rows.map(row => row.id) == updated
+    } else {
+      expect last == now
+    }
   })
+}
+
+test "whatever fails in a later update, the map is whole, and an open entry is left alone" {
+  check_later_update()
+}
+
+test "a commit stays whole if its supplier is cut off while the disk is slow" {
+  check_later_update(
+    "random_fault(step, 1), random_fault(step, 2), random_fault(step, 4), order(3309907648), "
+      + "dice(290606)"
+  )
 }
 
 test "when a town is dropped as a street is added to it, the server can still restart" {
