@@ -5,14 +5,24 @@ import server/scenarios {
   checkpoint, close, power_loss, send_sigterm, set_disk_fault, start, write_bytes,
   write_bytes_until,
 }
+import ./atlas { Id }
+import ./label { Name, Names }
 import ./screen { Screen }
+import ./update as changes { StreetData }
 
 with scenarios
 
 const token = "0123456789abcdef0123"
 
-fn with_server(scenario: fn()) {
-  scenarios.run(main, settings: ["--listen", "127.0.0.1:8090", "MAP_TOKENS=maps:{token}"], scenario)
+fn with_server(scenario: fn()) { with_server_on([], scenario) }
+
+fn with_server_on(files: [(Str, [u8])], scenario: fn()) {
+  scenarios.run(
+    main,
+    settings: ["--listen", "127.0.0.1:8090", "MAP_TOKENS=maps:{token}"],
+    files: files,
+    scenario,
+  )
 }
 
 // Sends a line on the named connection, which stays open. Returns the reply, which is empty if
@@ -198,6 +208,52 @@ test "displays that type while an update commits each see one whole version" {
       expect seen.map(each => (each.version, each.count)) is [(1, 5), (1, 5), (1, 3), (1, 5)]
         | [(2, 6), (2, 6), (2, 5), (2, 6)]
     }
+  })
+}
+
+// ## Spellings
+
+fn street_line(town: Str, id: Int, name: Str, numbers: [Str] = ["1"]) -> Text {
+  street = StreetData {
+    town: Id(town),
+    id: Id("{id}"),
+    names: [Name(name)],
+    houses: numbers.map(number => Names([Name(number)])),
+  }
+
+  "STREET {json.encode(street)}"
+}
+
+// Puts these streets in Bath, with one house each, and returns the reply.
+fn put_streets(names: [Str]) -> Text {
+  var lines: List<Text> = [bath]
+  for id, name in names { lines.push(street_line("bath", id, name)) }
+  update("supplier", [lines.join("\n")])
+}
+
+// Types the text in one field of a new entry.
+fn screen_for(field: Str, text: Str) -> Screen {
+  var shown = screen_after("display", ["OPEN 9", "FIELD {field}"])
+  for character in text.chars { shown = screen_after("display", ["TYPE {character}"]) }
+  shown
+}
+
+// An earlier build saved these files. Don't make them again, or they'd no longer be old.
+const earlier_map = embed "../test/earlier_map/"
+
+test "a map that an earlier build saved loads, can be typed, and can be sent again" {
+  norths = "N N N N N N N N N N Marienpl."
+  squares = "Apl" + " Apl".repeat(49)
+  with_server_on(earlier_map, () => {
+    shown = screen_for("street", "")
+    expect shown.version == 1 and shown.count == 3 and shown.next == "anʿ"
+    expect screen_for("street", "ʿ").completion == "$"
+    for name in [norths[..], squares[..], "ʿ"] {
+      rows = screen_for("street", "{name.trim_suffix(".")}$").rows
+      expect rows.map(row => row.street) == [name]
+    }
+
+    expect put_streets([norths, squares, "ʿ"]) == `{"version":2}`
   })
 }
 
