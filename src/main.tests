@@ -238,6 +238,14 @@ fn screen_for(field: Str, text: Str) -> Screen {
   shown
 }
 
+test "a name with too many spellings commits, and is spelled as it's written" {
+  (words, next) = each((10, " o"), (11, " "))
+  with_server(() => {
+    expect put_streets(["N ".repeat(words) + "Gardens"]) == `{"version":1}`
+    expect screen_for("street", "n").next == next
+  })
+}
+
 // An earlier build saved these files. Don't make them again, or they'd no longer be old.
 const earlier_map = embed "../test/earlier_map/"
 

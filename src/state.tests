@@ -69,6 +69,14 @@ test "updates leave the map that a plain model has, and a restart finds the same
   }
 }
 
+test "a saved name that now has too many spellings still loads" {
+  name = "N N N N N N N N N N N Gardens"  // A build that didn't know N could have saved this.
+  var state = State { version: 1 }
+  state.save(town("1", name))
+  state.save(street("1", "1", name, ["1"]))
+  expect addresses(state.read_atlas()) == ["{name}, {name} 1"]
+}
+
 // ## The rules, which no update breaks, so these break them on purpose
 
 fn update_of(changes: [Change]) -> Update {
