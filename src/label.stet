@@ -31,6 +31,9 @@ pub type Label {
 pub fn Label.of_place(names: Names) -> Label {
   claim if succeeds { result.names == names }
 
+  // No abbreviation can have a name refused, or adding one could stop a saved map from loading.
+  claim succeeds or any name in names { not spellings.has_a_word(name) }
+
   spell(names, spellings.of_place)
 }
 

@@ -37,6 +37,11 @@ table Abbreviation | short: Str | position: Position {
 
 const two_letter_forms = [("ä", "ae"), ("ö", "oe"), ("ü", "ue"), ("å", "aa"), ("ø", "oe")]
 
+// True if the name has something to type before any word is abbreviated or written out.
+pub spec fn has_a_word(name: Str) -> Bool {
+  every text in of_house(name) { text.words().remaining().size > 0 }
+}
+
 // Returns the spellings of a town's or a street's name, beginning with the one that's closest to
 // how it's written.
 pub fn of_place(name: Str) -> List<Text> {

@@ -62,3 +62,27 @@ test "a name with too many spellings is refused, and not cut short" {
   expect of_place("Ö " + "N ".repeat(10)) fails :too_many_spellings
   expect of_place("N ".repeat(100)) fails :too_many_spellings
 }
+
+// The words come from the table, so that a new abbreviation is tried too.
+test "a name has all its spellings up to 1,024, and past that it has a house's" (
+  runs: List<(u8, u8)>,
+) {
+  pool = Abbreviation.all.flat_map(row => [row.name, row.short]) + ["x", "ö", "hauptstr", "apl"]
+  words = runs.first_items(8)
+    .flat_map(((pick, times)) => List.filled(times % 4 + 1, pool[pick % pool.size]))
+
+  // Each word has as many forms as it has between plain words.
+  var count = if words.has("ö") { 2.0 } else { 1.0 }
+  for at, word in words {
+    before = if at == 0 { "" } else { "x " }
+    after = if at == words.size - 1 { "" } else { " x" }
+    if word != "ö" { count *= F64(of_place("{before}{word}{after}").size) }
+  }
+
+  name = words.join(" ")
+  if count > 1_024.0 {
+    expect of_place(name) == of_house(name)
+  } else {
+    expect F64(Set.of(of_place(name)).size) == count
+  }
+}
