@@ -63,7 +63,9 @@ A name is found by its start, with or without abbreviations (Abbey Rd, Saint Alb
 An error discards the update and closes the connection, and closing it yourself abandons the update. After `maybe_saved`, or no reply, it may have been committed, and you can send it again. If it was, and it puts a street in a town that it later drops, the repeat gets `no_such_town` and changes nothing.
 
 ### Limits
-A line may have 256 bytes, or 1 MiB in an update. An update may have 16 MiB, so send a large map in several. An id is 1 to 64 printable ASCII characters with no space. A town, a street or a house may have 64 names of 200 bytes, and a name 1,024 spellings.
+A line may have 256 bytes, or 1 MiB in an update. An update may have 16 MiB, so send a large map in several. An id is 1 to 64 printable ASCII characters with no space. A town, a street or a house may have 64 names of 200 bytes.
+
+A name that would have more than 1,024 spellings is spelled as a house's is, with no word abbreviated or written out. The other names of its town or street keep all of theirs.
 
 With five million destinations, a typical key takes 1 to 2 ms. The slowest take about 100 ms, when a house number comes before any town. That map needs about 700 MB while it's being updated, and loads in 2 s at startup.
 
@@ -92,6 +94,7 @@ A destination *remains* if its town, street and house each have a spelling that 
 **The saved map,** taking the store library's word for what its tables do:
 - Every change leaves each street with its town, and gives a changed map the next version.
 - A map that this build saved is never refused at its startup, and loads as just the towns, streets and houses that were saved.
+- A town's or a street's name that folds to at least one word is never refused, whatever its abbreviations. So adding one can't have a saved name refused.
 - If the map that's searched agrees with the saved one before an update, it does afterward.
 
 ### Checked as it runs
@@ -99,14 +102,13 @@ A destination *remains* if its town, street and house each have a spelling that 
 - The rules about a street's town and the next version are also checked at every commit.
 
 ### Only tested
-- Which spellings and which sort key a name gets, which names are refused, and how a typed character folds.
+- Which spellings and which sort key a name gets, which names fold to no word, and how a typed character folds.
+- That a map from an earlier build loads. test/earlier_map has one.
 - Parsing requests, the words of errors, the replies to `STATUS` and to an update's lines, and whether a token is the right one.
 - That a connection hands each request to its entry, and keeps that entry until the next, so that updates leave it alone.
 - That `OPEN` and an update are handed the latest map, including the one that was loaded at startup.
 - That a commit happens whole or not at all, and survives a crash once it's confirmed. The tests simulate crashes, power cuts, disk faults and races.
 - Time and memory. test/country.py runs the built server on five million destinations, at the limits on an update, and out of memory. test/memory.py restarts it when it's full, and test/update_time.py times mixtures of lines on a large town.
-
-Nothing checks that a build with other spelling rules can load this one's map. A new abbreviation could take a saved name over 1,024 spellings, and the server would then not start.
 
 ## How it's built
 - **letters**, **spellings** and **label** turn names into what can be typed. The abbreviations are a table in spellings.stet.

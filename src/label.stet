@@ -40,15 +40,16 @@ pub fn Label.of_place(names: Names) -> Label {
 pub fn Label.of_house(names: Names) -> Label {
   claim if succeeds { result.names == names }
 
-  spell(names, name => spellings.of_house(name))
+  spell(names, spellings.of_house)
 }
 
 spec fn Spelling.spells(self, text: Str) -> Bool {
   @letters == text.chars.remaining() + [letters.end_mark]
 }
 
-fn spell(names: Names, spellings_of: fn(Str) -> List<Text> fails Rejection) -> Label {
+fn spell(names: Names, spellings_of: fn(Str) -> List<Text>) -> Label {
   claim if succeeds { result.names == names }
+  claim succeeds == every name in names { not spellings_of(name).has("") }
 
   // No spelling of any name is left out.
   claim if succeeds {

@@ -73,3 +73,8 @@ test "a place is abbreviated, and a house isn't" {
 test "a label sorts by its main name" {
   expect Label.of_place(["Aachen", "Oche"]).sort_key < Label.of_place(["Köln", "Cologne"]).sort_key
 }
+
+test "a name with too many spellings leaves the other names all of theirs" {
+  label = Label.of_place([Name("N ".repeat(11)), Name("S ".repeat(10)), "Abbey Rd"])
+  expect [0, 1, 2].map(at => label.spellings.count(each => each.name == at)) == [1, 1_024, 2]
+}

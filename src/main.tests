@@ -312,7 +312,6 @@ test "an update that has a bad line, or is abandoned, changes nothing" {
 test "an update that has a name or a house that's refused changes nothing" {
   (line, error) = each(
     (bath.replace("Bath", "?"), "unspellable_name"),
-    (bath.replace("Bath", "N ".repeat(11)), "too_many_spellings"),
     (shambles.replace("35", "1"), "duplicate_house"),
   )
   with_server(() => {

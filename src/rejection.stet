@@ -9,7 +9,6 @@ pub type Rejection =
   | no_entry  // A key came before OPEN.
   | bad_token  // The token isn't one that may update the map.
   | unspellable_name  // A name has no letter or digit.
-  | too_many_spellings  // A name has more spellings than `spellings.max_per_name`.
   | duplicate_house  // A street lists two houses with the same main name.
   | no_such_town  // A street's town isn't on the map at that point of the update.
   | update_too_large  // The update has to be split into several.

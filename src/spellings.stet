@@ -2,7 +2,6 @@
 // and with its umlauts dropped or written as two letters.
 import unicode
 import ./letters
-import ./rejection { Rejection }
 
 // Each word that can be abbreviated at least doubles a name's spellings, so they need a limit.
 const max_per_name = 1_024
@@ -37,19 +36,27 @@ table Abbreviation | short: Str | position: Position {
 
 const two_letter_forms = [("ä", "ae"), ("ö", "oe"), ("ü", "ue"), ("å", "aa"), ("ø", "oe")]
 
+// The forms that each word of a name can take.
+type Phrase { words: List<List<Text>> }
+  claim every forms in @words { not forms.has("") }
+
 // True if the name has something to type before any word is abbreviated or written out.
 pub spec fn has_a_word(name: Str) -> Bool {
   every text in of_house(name) { text.words().remaining().size > 0 }
 }
 
 // Returns the spellings of a town's or a street's name, beginning with the one that's closest to
-// how it's written.
+// how it's written. A name that would have too many is spelled as a house's is. It can't be
+// refused, since a build with fewer abbreviations may have saved it.
 pub fn of_place(name: Str) -> List<Text> {
-  var found = Set<Text>()
-  for folded in of_house(name) { found.extend(with_each_word_form(folded.words().list())) }
+  claim if has_a_word(name) { not result.has("") }
 
-  if found.size > max_per_name { fail Rejection.too_many_spellings }
-  found.keys()
+  as_written = of_house(name)
+  phrases = as_written.map(folded => Phrase(folded))
+
+  // The phrases differ in their umlauts, so no spelling is counted twice.
+  if phrases.sum(phrase => phrase.count_to_limit()) > max_per_name { return as_written }
+  phrases.flat_map(phrase => phrase.spellings())
 }
 
 // Returns the spellings of a house's number or name. It isn't abbreviated, as 12 E isn't 12 East.
@@ -62,19 +69,37 @@ pub fn of_house(name: Str) -> List<Text> {
   found
 }
 
-fn with_each_word_form(words: [Str]) -> List<Text> {
-  var phrases: List<Text> = [""]
-  for at, word in words {
-    forms = word_forms(word, at == 0, at == words.size - 1)
-    if phrases.size * forms.size > max_per_name { fail Rejection.too_many_spellings }
+fn Phrase.new(folded: Str) -> Phrase {
+  claim result.words.size == folded.words().remaining().size
+
+  words = folded.words().list()
+  Phrase {
+    words: List.filled_by(words.size, at => word_forms(words[at], at == 0, at == words.size - 1)),
+  }
+}
+
+// Counts the spellings without making them, and stops at one more than the limit.
+fn Phrase.count_to_limit(self) -> Int {
+  var count = 1
+  for forms in @words { count = min(count * forms.size, max_per_name + 1) }
+  count
+}
+
+fn Phrase.spellings(self) -> List<Text> {
+  claim result.has("") == @words.is_empty()
+
+  var found: List<Text> = [""]
+  for at, forms in @words {
     gap = if at == 0 { "" } else { " " }
-    phrases = phrases.flat_map(phrase => forms.map(form => "{phrase}{gap}{form}"))
+    found = found.flat_map(start => forms.map(form => "{start}{gap}{form}"))
   }
 
-  phrases
+  found
 }
 
 fn word_forms(word: Str, is_first: Bool, is_last: Bool) -> List<Text> {
+  claim result.has("") == word.is_empty()
+
   var forms: List<Text> = [word]
   for abbreviation in Abbreviation.all {
     if not abbreviation.position.allows(is_first, is_last) { continue }

@@ -28,8 +28,6 @@ test "every abbreviation works both ways, where it can stand" {
     }
   }
 
-  // One more could take a name that's already saved over `max_per_name`, and then the server
-  // wouldn't start. So try a new one on a copy of the real map.
   expect Abbreviation.all.size == first.size + last.size + either.size
 }
 
@@ -56,11 +54,12 @@ test "an umlaut can be dropped or typed as two letters" {
 
 test "a house number isn't abbreviated" { expect of_house("12 E") == ["12 e"] }
 
-test "a name with too many spellings is refused, and not cut short" {
+test "a name with too many spellings has no word abbreviated or written out" {
   expect of_place("N ".repeat(10)).size == 1_024
-  expect of_place("N ".repeat(11)) fails :too_many_spellings
-  expect of_place("Ö " + "N ".repeat(10)) fails :too_many_spellings
-  expect of_place("N ".repeat(100)) fails :too_many_spellings
+  expect of_place("Ö" + " N".repeat(9)).size == 1_024
+  expect of_place("North" + " N".repeat(10)) == ["north" + " n".repeat(10)]
+  expect of_place("Ö" + " N".repeat(10)) == ["o" + " n".repeat(10), "oe" + " n".repeat(10)]
+  expect of_place("N ".repeat(100)) == ["n" + " n".repeat(99)]
 }
 
 // The words come from the table, so that a new abbreviation is tried too.
