@@ -238,6 +238,27 @@ fn screen_for(field: Str, text: Str) -> Screen {
   shown
 }
 
+test "Marienpl. is found as Marienplatz, and Karlsplatz still completes in one go" {
+  with_server(() => {
+    expect put_streets(["Marienpl.", "Karlsplatz"]) == `{"version":1}`
+    short = screen_for("street", "marienpl")
+    expect short.next == "$a" and short.count == 1
+    long = screen_for("street", "marienplatz$")
+    expect long.count == 1 and long.rows[0].street == "Marienpl."
+    expect screen_for("street", "k").completion == "arlsplatz$"
+  })
+}
+
+test "Pl. and Platz stand for each other at the start of a name" {
+  with_server(() => {
+    expect put_streets(["Pl. der Einheit", "Platz der Republik"]) == `{"version":1}`
+    for typed in ["platz der ", "pl der "] {
+      shown = screen_for("street", typed)
+      expect shown.next == "er" and shown.count == 2
+    }
+  })
+}
+
 test "a name with too many spellings commits, and is spelled as it's written" {
   (words, next) = each((10, " o"), (11, " "))
   with_server(() => {
@@ -255,6 +276,7 @@ test "a map that an earlier build saved loads, can be typed, and can be sent aga
   with_server_on(earlier_map, () => {
     shown = screen_for("street", "")
     expect shown.version == 1 and shown.count == 3 and shown.next == "anʿ"
+    expect screen_for("street", "n").completion == " n n n n n n n n n marienpl$"
     expect screen_for("street", "ʿ").completion == "$"
     for name in [norths[..], squares[..], "ʿ"] {
       rows = screen_for("street", "{name.trim_suffix(".")}$").rows
