@@ -31,6 +31,34 @@ test "every abbreviation works both ways, where it can stand" {
   expect Abbreviation.all.size == first.size + last.size + either.size
 }
 
+// Words as a map writes them, and every way to type each one, wherever it stands.
+table Word           | written: Str  | typed: Str {
+  platz              | "Platz"       | "platz pl"
+  pl                 | "Pl."         | "pl platz place"
+  joined_platz       | "Karlsplatz"  | "karlsplatz"
+  joined_pl          | "Marienpl."   | "marienpl marienplatz"
+  shortest_joined_pl | "APL"         | "apl aplatz"
+  strasse            | "Straße"      | "strasse str"
+  str                | "Str."        | "str strasse"
+  joined_strasse     | "Hauptstraße" | "hauptstrasse hauptstr"
+  joined_str         | "Hauptstr."   | "hauptstr hauptstrasse"
+  place              | "Place"       | "place pl"
+  plauen             | "Plauen"      | "plauen"
+  kepler             | "Kepler"      | "kepler"
+}
+
+type Words = List<Word> where 1 <= it.size <= 6
+
+test "a square or a street has every mixture of its words' forms, and no other" (words: Words) {
+  var expected: List<Text> = [""]
+  for word in words {
+    expected = expected.flat_map(start => word.typed.words().map(form => "{start} {form}"))
+  }
+
+  name = words.map(word => word.written).join(each(" ", "-"))
+  expect of_place(name).map(text => " {text}").sorted() == expected.sorted()
+}
+
 test "only whole words are abbreviated" {
   expect of_place("Broadway") == ["broadway"]
   expect of_place("Northampton") == ["northampton"]
