@@ -49,6 +49,7 @@ All but `STATUS` reply with a screen. A request that's refused changes nothing.
 - A row has the names that fit what was typed. Its `id` is the town's id, the street's id and the house's main name.
 
 A name is found by its start, with or without abbreviations (Abbey Rd, Saint Albans, Hauptstr.), and with an umlaut dropped or written out (Koln, Koeln).
+- The words Platz and Pl. stand for each other anywhere in a town's or a street's name. Marienpl. is also found as Marienplatz, but not the other way around, so that Karlsplatz completes in one go.
 
 ### Updating the map
 `UPDATE token` begins an update, and these lines follow. Each is answered by `{"staged":n}`, so keep reading while you send.

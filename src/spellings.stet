@@ -22,7 +22,7 @@ table Abbreviation | short: Str | position: Position {
   drive            | "dr"       | :after_a_word
   lane             | "ln"       | :after_a_word
   court            | "ct"       | :after_a_word
-  platz            | "pl"       | :after_a_word
+  platz            | "pl"       | :anywhere
   avenue           | "ave"      | :anywhere
   boulevard        | "blvd"     | :anywhere
   highway          | "hwy"      | :anywhere
@@ -110,6 +110,9 @@ fn word_forms(word: Str, is_first: Bool, is_last: Bool) -> List<Text> {
   // German joins this word to the one before it, as in Hauptstraße and Hauptstr.
   if word.strip_suffix("strasse") is some(stem) { forms.push("{stem}str") }
   if word.strip_suffix("str") is some(stem) { forms.push("{stem}strasse") }
+
+  // This goes one way only, so that Karlsplatz completes in one go.
+  if word.strip_suffix("pl") is some(stem) and stem.size > 0 { forms.push("{stem}platz") }
   forms
 }
 

@@ -8,10 +8,10 @@ test "a word can be typed short or in full, however the map writes it" {
 
 test "every abbreviation works both ways, where it can stand" {
   first = ["saint st", "sankt st", "sainte ste", "mount mt", "fort ft", "doctor dr", "doktor dr"]
-  last = ["street st", "road rd", "drive dr", "lane ln", "court ct", "platz pl"]
+  last = ["street st", "road rd", "drive dr", "lane ln", "court ct"]
   either = [
     "avenue ave", "boulevard blvd", "highway hwy", "place pl", "square sq", "north n", "south s",
-    "east e", "west w",
+    "east e", "west w", "platz pl",
   ]
   for (pairs, can_begin, can_end) in [
     (first[..], true, false),
