@@ -8,7 +8,7 @@ import server/scenarios {
 import ./atlas { Id }
 import ./label { Name, Names }
 import ./screen { Screen }
-import ./update as changes { StreetData }
+import ./update as changes { StreetData, TownData }
 
 with scenarios
 
@@ -231,6 +231,17 @@ fn put_streets(names: [Str]) -> Text {
   update("supplier", [lines.join("\n")])
 }
 
+// Puts these towns on the map, each with a street of one house, and returns the reply.
+fn put_towns(names: [Str]) -> Text {
+  var lines = List<Text>()
+  for id, name in names {
+    lines.push("TOWN {json.encode(TownData { id: Id("{id}"), names: [Name(name)] })}")
+    lines.push(street_line("{id}", 1, "Row"))
+  }
+
+  update("supplier", [lines.join("\n")])
+}
+
 // Types the text in one field of a new entry.
 fn screen_for(field: Str, text: Str) -> Screen {
   var shown = screen_after("display", ["OPEN 9", "FIELD {field}"])
@@ -256,6 +267,31 @@ test "Pl. and Platz stand for each other at the start of a name" {
       shown = screen_for("street", typed)
       expect shown.next == "er" and shown.count == 2
     }
+  })
+}
+
+test "the marks of a transliteration aren't typed" {
+  with_server(() => {
+    expect put_towns(["Taʿizz", "Ṣanʿāʾ", "Permʹ"]) == `{"version":1}`
+    shown = screen_for("town", "ta")
+    expect shown.completion == "izz$" and shown.rows[0].town == "Taʿizz"
+    expect send("display", "TYPE ʿ") == `{"error":"not_offered"}`
+    expect screen_for("town", "s").completion == "ana$"
+    expect screen_for("town", "perm").next == "$"
+  })
+}
+
+test "Arabic and Hebrew vowel marks aren't typed, and Hindi's are" {
+  with_server(() => {
+    expect put_towns(["مَكَّة", "إربد", "חֵיפָה", "दिल्ली"]) == `{"version":1}`
+    expect screen_for("town", "\u{645}").next == "\u{643}"
+    for alef in ["\u{627}", "\u{625}"] {
+      shown = screen_for("town", alef)
+      expect shown.typed.town == "\u{627}" and shown.next == "\u{631}"
+    }
+
+    expect screen_for("town", "\u{5d7}").next == "\u{5d9}"
+    expect screen_for("town", "\u{926}").next == "\u{93f}"
   })
 }
 
