@@ -24,6 +24,11 @@ test "names sort without their accents, and numbers by their value" {
   expect names.reversed().sorted_by(name => sort_key(name)) == names
 }
 
+test "names sort without the marks that nobody types" {
+  names = ["Adam", "ʿAdan", "Aden", "Taif", "Taʿizz", "Tal", "ابها", "إربد", "اسوان"]
+  expect names.reversed().sorted_by(name => sort_key(name)) == names
+}
+
 table Digits | zero: Char {
   latin      | '0'
   arabic     | '٠'

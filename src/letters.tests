@@ -36,3 +36,57 @@ test "a name never folds to the end mark, and folding it again changes nothing" 
 test "no form of the dollar sign folds to the end mark" {
   expect fold_name("a{each('$', '﹩', '＄')}b") == "a b"
 }
+
+// ## Marks that nobody types
+
+fn characters(first: Int, last: Int) -> List<Char> {
+  var found = List<Char>()
+  for code in first..=last { found.push(Char.of(u32(code)) else continue) }
+  found
+}
+
+fn untyped_marks() -> List<Char> {
+  arabic = characters(0x64b, 0x65f) + ['\u{640}', '\u{670}']
+  hebrew = characters(0x591, 0x5bd) + "\u{5bf}\u{5c1}\u{5c2}\u{5c4}\u{5c5}\u{5c7}".char_list()
+  "ʿʾʹ\u{02ba}".char_list() + arabic + hebrew
+}
+
+test "a mark that nobody types is left out of a name, unless it's all that there is" {
+  for mark in untyped_marks() {
+    expect fold_name("{mark}a{mark}b {mark} c{mark}") == "ab c"
+    expect fold_name("{mark}-{mark}.") == "{mark} {mark}"
+    expect for_character(mark, ['a']) == []
+  }
+}
+
+test "no character leaves such a mark in a name, even as a part of itself" {
+  marks = untyped_marks()
+  leaving_one = characters(0, 0x1_ffff)
+    .filter(character => fold_name("a{character}").chars.any(letter => marks.has(letter)))
+  expect leaving_one == []
+}
+
+// True of what every build so far has let a name be made of.
+fn is_letter_or_mark(character: Char) -> Bool {
+  if character is '\u{300}'..='\u{36f}' | 'ʻ' | 'ʼ' { return false }
+  if unicode.is_default_ignorable(character) { return false }
+  unicode.is_letter(character) or unicode.category(character) is :nonspacing_mark | :spacing_mark
+}
+
+test "every other letter and mark is kept, and any of them can be a whole name" {
+  marks = untyped_marks()
+  var lost = List<Char>(), unspellable = List<Char>()
+  for character in characters(0, 0x1_ffff) {
+    parts = unicode.nfkd("{character}").char_list().filter(is_letter_or_mark)
+    if parts.size > 0 and fold_name("{character}").is_empty() { unspellable.push(character) }
+    if parts.any(each => not marks.has(each)) and fold_name("1{character}") == "1" {
+      lost.push(character)
+    }
+  }
+
+  expect lost == [] and unspellable == []
+}
+
+test "the Hebrew punctuation among those marks still separates words" {
+  expect fold_name("a{each('\u{5be}', '\u{5c0}', '\u{5c3}', '\u{5c6}')}b") == "a b"
+}
