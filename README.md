@@ -50,6 +50,8 @@ All but `STATUS` reply with a screen. A request that's refused changes nothing.
 
 A name is found by its start, with or without abbreviations (Abbey Rd, Saint Albans, Hauptstr.), and with an umlaut dropped or written out (Koln, Koeln).
 - The words Platz and Pl. stand for each other anywhere in a town's or a street's name. Marienpl. is also found as Marienplatz, but not the other way around, so that Karlsplatz completes in one go.
+- Like accents and apostrophes, the marks that nobody types are left out of spellings and of the order. They are ʿ, ʾ, ʹ and ʺ; Arabic U+0640, U+064B to U+065F and U+0670, even as part of a letter, so that إ is ا; and the nonspacing Hebrew marks from U+0591 to U+05C7. Other scripts keep their marks, and rows show names as written.
+- A name that would be left with nothing to type keeps those marks. Typing one alone gets `not_offered`, unless it's offered.
 
 ### Updating the map
 `UPDATE token` begins an update, and these lines follow. Each is answered by `{"staged":n}`, so keep reading while you send.

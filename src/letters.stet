@@ -6,8 +6,13 @@ import unicode
 // complete, which tells house 1 from house 12. No name folds to it.
 pub const end_mark = '$'
 
-// Folds a whole name, leaving one space between its words.
-pub fn fold_name(name: Str) -> Text { fold(name).words().list().join(" ") }
+// Folds a whole name, leaving one space between its words. One that has nothing but untyped marks
+// keeps them, since a saved map may have it.
+pub fn fold_name(name: Str) -> Text {
+  var folded = fold(name)
+  if folded.is_blank() { folded = fold(name, keeps_untyped_marks: true) }
+  folded.words().list().join(" ")
+}
 
 // Returns the letters that a keyboard's character adds to those that were typed. As in a name, a
 // space can only follow a word.
@@ -22,13 +27,13 @@ pub fn for_character(character: Char, typed: [Char]) -> List<Char> {
 }
 
 // Folds text, leaving a space for each character that separates words.
-pub fn fold(text: Str) -> Text {
+pub fn fold(text: Str, keeps_untyped_marks: Bool = false) -> Text {
   var folded = ""
   for written in text.chars {
     if is_apostrophe(written) { continue }
     if is_fraction(written) { folded.add(" ") }  // Otherwise 12½ would begin with 121.
     for part in unicode.nfkd(unicode.fold_full(unicode.nfkd("{written}"))).chars {
-      folded.add(fold_part(part))
+      if keeps_untyped_marks or not is_untyped_mark(part) { folded.add(fold_part(part)) }
     }
   }
 
@@ -46,6 +51,16 @@ fn fold_part(part: Char) -> Text {
 fn is_accent(character: Char) -> Bool { character is '\u{300}'..='\u{36f}' }
 
 fn is_apostrophe(character: Char) -> Bool { character is '\'' | '`' | '´' | '‘' | '’' | 'ʻ' | 'ʼ' }
+
+// A map may write these, but nobody types them.
+fn is_untyped_mark(character: Char) -> Bool {
+  match character {
+    '\u{2b9}' | '\u{2ba}' | '\u{2be}' | '\u{2bf}' => true  // as in Permʹ and Ṣanʿāʾ
+    '\u{640}' | '\u{64b}'..='\u{65f}' | '\u{670}' => true  // Arabic
+    '\u{591}'..='\u{5c7}' => unicode.category(character) is :nonspacing_mark  // Hebrew
+    else => false
+  }
+}
 
 fn is_fraction(character: Char) -> Bool { character is '¼'..='¾' | '⅐'..='⅟' }
 
