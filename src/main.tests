@@ -295,6 +295,22 @@ test "Arabic and Hebrew vowel marks aren't typed, and Hindi's are" {
   })
 }
 
+test "house 12² is listed after 12, and isn't taken for 122" {
+  with_server(() => {
+    row = street_line("bath", 1, "Row", ["122", "13", "12¹⁰", "12²", "12"])
+    expect update("supplier", [bath, row]) == `{"version":1}`
+    listed = screen_for("number", "").rows.map(each => each.number)
+    expect listed == ["12", "12²", "12¹⁰", "13", "122"]
+    expect screen_for("number", "122$").count == 1
+
+    twelve = screen_for("number", "12")
+    expect twelve.next == " $2" and twelve.count == 4
+    raised = screen_after("display", ["TYPE ²"])
+    expect raised.typed.number == "12 2" and raised.count == 1
+    expect screen_after("display", ["BACK"]) == twelve
+  })
+}
+
 test "a name with too many spellings commits, and is spelled as it's written" {
   (words, next) = each((10, " o"), (11, " "))
   with_server(() => {
