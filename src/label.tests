@@ -60,6 +60,23 @@ test "names that differ in their numbers are in order of value, however those ar
   expect (a_key < b_key) == ((a.0.value, a.1.value) < (b_first.value, b.1.value))
 }
 
+fn raised(number: u16) -> Text {
+  digits = "⁰¹²³⁴⁵⁶⁷⁸⁹".char_list()
+  "{number}".bytes.map(digit => "{digits[digit - '0']}").join("")
+}
+
+test "a raised number is spelled and sorted as a number of its own, wherever it stands" (
+  base: u16,
+  first: u16,
+  second: u16,
+) {
+  before = each("", "{base}", "{base} ", "{base}a", "Mühle {base}-", "{base}½")
+  between = each("/", " ", "b", " Nr {base}")
+  written = Label.of_house([Name("{before}{raised(first)}{between}{raised(second)}")])
+  plain = Label.of_house([Name("{before} {first}{between} {second}")])
+  expect written.spellings == plain.spellings and written.sort_key == plain.sort_key
+}
+
 test "a spelling has one end mark, which comes last" {
   expect Letters.of("a$".char_list()) is not none
   expect Letters.of(each("", "$", "a", "$a", "a$$", "a$b$").char_list()) is none

@@ -37,6 +37,19 @@ test "no form of the dollar sign folds to the end mark" {
   expect fold_name("a{each('$', '﹩', '＄')}b") == "a b"
 }
 
+test "a typed raised digit is a space and its digit, except where a name can't have a space" {
+  for value, digit in "⁰¹²³⁴⁵⁶⁷⁸⁹".char_list() {
+    for (typed, gap) in [("12", " "), ("a", " "), ("12 1", " "), ("12 ", ""), ("", "")] {
+      expect for_character(digit, typed.char_list()) == "{gap}{value}".char_list()
+    }
+  }
+}
+
+test "what's left out of a name doesn't end a run of raised digits, and raised letters have no gap" {
+  expect fold_name("12¹{each('\u{ad}', '\u{301}', '\'', 'ʿ')}⁰") == "12 10"
+  expect fold_name("1ⁱⁿ 2ª") == "1in 2a"
+}
+
 // ## Marks that nobody types
 
 fn characters(first: Int, last: Int) -> List<Char> {
