@@ -23,6 +23,7 @@
 - A typed character that the knob lacks is folded as names are, so Ü types u, ß types ss in one step, and a hyphen types a space.
 - Apostrophes are left out of names, and any other run of punctuation is one space. So a typed apostrophe, or a second space, is refused. So is a character that ends in punctuation, such as ⑴, at the end of a name.
 - An Arabic mark's isolated form, such as U+FE76, stands on a space, so it separates words as ¨ does.
+- Something that's left out of a name, such as a soft hyphen, doesn't end a run of raised digits. A run has no space after it, and lowered or circled digits have none before them, so 12₂ is spelled 122.
 - The same abbreviations apply to every town and street, whatever its language, so St Albans is also found as Sankt Albans. Houses aren't abbreviated.
 - Two houses of a street can't have the same main name, apart from case. Only main names are compared, so `["1","Rose Cottage"]` and `["Rose Cottage","1"]` are two houses. Towns and streets are told apart by id alone, so two may have the same name.
 - Dropping a town or a street that isn't on the map does nothing, and isn't an error.

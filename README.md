@@ -52,6 +52,7 @@ A name is found by its start, with or without abbreviations (Abbey Rd, Saint Alb
 - The words Platz and Pl. stand for each other anywhere in a town's or a street's name. Marienpl. is also found as Marienplatz, but not the other way around, so that Karlsplatz completes in one go.
 - Like accents and apostrophes, the marks that nobody types are left out of spellings and of the order. They are ʿ, ʾ, ʹ and ʺ; Arabic U+0640, U+064B to U+065F and U+0670, even as part of a letter, so that إ is ا; and the nonspacing Hebrew marks from U+0591 to U+05C7. Other scripts keep their marks, and rows show names as written.
 - A name that would be left with nothing to type keeps those marks. Typing one alone gets `not_offered`, unless it's offered.
+- A run of raised digits has a space before it, as a fraction has. So 12² is spelled and sorted as `12 2`, and 12¹⁰ as `12 10`.
 
 ### Updating the map
 `UPDATE token` begins an update, and these lines follow. Each is answered by `{"staged":n}`, so keep reading while you send.
@@ -69,6 +70,8 @@ An error discards the update and closes the connection, and closing it yourself 
 A line may have 256 bytes, or 1 MiB in an update. An update may have 16 MiB, so send a large map in several. An id is 1 to 64 printable ASCII characters with no space. A town, a street or a house may have 64 names of 200 bytes.
 
 A name that would have more than 1,024 spellings is spelled as a house's is, with no word abbreviated or written out. The other names of its town or street keep all of theirs.
+
+A typed raised digit types a space and its digit in one step, leaving out the space at the start of a field or after another. So the later digits of a run have to be typed as plain ones: 12¹⁰ is `1`, `2`, `¹`, `0`.
 
 With five million destinations, a typical key takes 1 to 2 ms. The slowest take about 100 ms, when a house number comes before any town. That map needs about 700 MB while it's being updated, and loads in 2 s at startup.
 

@@ -29,12 +29,18 @@ pub fn for_character(character: Char, typed: [Char]) -> List<Char> {
 // Folds text, leaving a space for each character that separates words.
 pub fn fold(text: Str, keeps_untyped_marks: Bool = false) -> Text {
   var folded = ""
+  var raised_run_end: Size? = none  // in `folded`, so that what's left out doesn't end a run
   for written in text.chars {
     if is_apostrophe(written) { continue }
-    if is_fraction(written) { folded.add(" ") }  // Otherwise 12½ would begin with 121.
+
+    // Without a space, 12½ would begin with 121, and 12² would be 122.
+    starts_raised_run = is_raised_digit(written) and raised_run_end != folded.size
+    if is_fraction(written) or starts_raised_run { folded.add(" ") }
     for part in unicode.nfkd(unicode.fold_full(unicode.nfkd("{written}"))).chars {
       if keeps_untyped_marks or not is_untyped_mark(part) { folded.add(fold_part(part)) }
     }
+
+    if is_raised_digit(written) { raised_run_end = folded.size }
   }
 
   // Other scripts keep their marks, so put characters such as が and 한 together again.
@@ -63,6 +69,8 @@ fn is_untyped_mark(character: Char) -> Bool {
 }
 
 fn is_fraction(character: Char) -> Bool { character is '¼'..='¾' | '⅐'..='⅟' }
+
+fn is_raised_digit(character: Char) -> Bool { character is '⁰' | '¹' | '²' | '³' | '⁴'..='⁹' }
 
 fn is_part_of_word(character: Char) -> Bool {
   unicode.is_letter(character)
