@@ -5,18 +5,22 @@ import ./sample_maps { atlas_of, street, town }
 import ./search { Destination, Field, Query }
 import ./update { Change }
 
-pub type Place = Int where 0 <= it < 8
-const place_names = ["A", "Ab", "Ab|Abb", "Äb", "B|A", "St A", "A St|B", "Bab-a"]
+pub type Place = Int where 0 <= it < 12
 
-pub type House = Int where 0 <= it < 6
-const house_names = ["1", "12", "12a", "2|1", "21|A", "121|122"]
+const place_names = [
+  "A", "Ab", "Ab|Abb", "Äb", "B|A", "St A", "A St|B", "Bab-a", "Apl|Aplatz", "Pl A|Platz A", "Aʿb",
+  "ʿ",
+]
+
+pub type House = Int where 0 <= it < 7
+const house_names = ["1", "12", "12a", "2|1", "21|A", "121|122", "12²|12-2"]
 
 pub data SmallStreet { name: Place, houses: Set<House> }
 pub data SmallTown { name: Place, streets: List<SmallStreet> } where streets.size <= 4
 pub type SmallMap = List<SmallTown> where it.size <= 4
 
 // Every letter that those names can be spelled with, and one that they can't.
-pub const alphabet = " $12abeiknrstz"
+pub const alphabet = " $12abceiklnprstxzʿ"
 
 pub fn small_atlas(towns: SmallMap) -> Atlas {
   var changes = List<Change>()
