@@ -1,5 +1,8 @@
 # Notes
 
+## Open questions
+- **Must a saved map fit the same memory in a later build?** It doesn't now, since each spelling that a name gains takes room. A map of nothing but names like Marienpl. needs about a fifth more than before they were spelled with Platz. A contrived one, of 2,000 names that each went from 1 spelling to 1,024, needs 565 MB. Under a lower limit it loads, but nobody is answered until the limit is raised. Preventing that would mean withholding spellings.
+
 ## Rules that must always hold
 1. Every character that I'm offered leads to at least one real destination.
 2. No character that leads to a destination is withheld from me.
@@ -29,5 +32,5 @@
 - Dropping a town or a street that isn't on the map does nothing, and isn't an error.
 - Updates from several suppliers apply in the order in which they commit, and the later one wins.
 - When memory is short, an update that adds or replaces anything gets `not_saved`, and one that only drops things is let through. One that runs out of memory anyway has its connection reset.
-- A restart needs about the memory that the map was served in. If the limit is lowered until the map takes over three quarters of it, even an update that only drops things is refused.
+- A restart of the same build needs about the memory that the map was served in. If the limit is lowered until the map takes over three quarters of it, even an update that only drops things is refused.
 - An entry lasts as long as its connection, which is closed after an hour of silence, an unknown command or a line that's too long.

@@ -27,6 +27,7 @@ If you run the server, you should know that:
 - An entry has no maximum age, and keeps its map in memory until the next `OPEN` or the end of its connection. So one display, with no token, can leave too little room to load a new map.
 - A map's Koeln isn't found as Köln, since oe isn't always an umlaut: Soest has none. The supplier can give an alternate name.
 - A town that's too large to drop in one update gets `update_too_large`, so drop its streets first. With the longest ids, 300,000 streets can go at once, and 600,000 can't.
+- Spellings are made at startup, so a build that finds more of them needs more memory for the same map.
 
 ## The protocol
 A request is one line of UTF-8, and its reply is one line of JSON. An error is `{"error":"word"}`, and src/rejection.stet explains the words that aren't below.
