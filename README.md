@@ -101,7 +101,7 @@ A destination *remains* if its town, street and house each have a spelling that 
 **The saved map,** taking the store library's word for what its tables do:
 - Every change leaves each street with its town, and gives a changed map the next version.
 - A map that this build saved is never refused at its startup, and loads as just the towns, streets and houses that were saved.
-- A town's or a street's name that folds to at least one word is never refused, whatever its abbreviations. So adding one can't have a saved name refused.
+- A town or a street is never refused for its spellings if each of its names folds to at least one word. So no abbreviation can have a saved name refused.
 - If the map that's searched agrees with the saved one before an update, it does afterward.
 
 ### Checked as it runs
@@ -109,7 +109,7 @@ A destination *remains* if its town, street and house each have a spelling that 
 - The rules about a street's town and the next version are also checked at every commit.
 
 ### Only tested
-- Which spellings and which sort key a name gets, which names fold to no word, and how a typed character folds.
+- Which spellings and which sort key a name gets, which names fold to no word and are refused, the limit of 1,024 spellings, and how a typed character folds.
 - That a map from an earlier build loads. test/earlier_map has one.
 - Parsing requests, the words of errors, the replies to `STATUS` and to an update's lines, and whether a token is the right one.
 - That a connection hands each request to its entry, and keeps that entry until the next, so that updates leave it alone.
