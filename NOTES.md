@@ -1,7 +1,7 @@
 # Notes
 
 ## Open questions
-- **Must a saved map fit the same memory in a later build?** It doesn't now, since each spelling that a name gains takes room. A map of nothing but names like Marienpl. needs about a fifth more than before they were spelled with Platz. A contrived one, of 2,000 names that each went from 1 spelling to 1,024, needs 565 MB. Under a lower limit it loads, but nobody is answered until the limit is raised. Preventing that would mean withholding spellings.
+None.
 
 ## Rules that must always hold
 1. Every character that I'm offered leads to at least one real destination.
@@ -15,14 +15,19 @@
 9. Every saved street has its town, so the server restarts on the map that it was serving.
 10. A map that an earlier build saved still loads, with its version and all its destinations, and I can type each one to its end.
 11. Only a client that has a token can update the map. Any client that can connect may look up addresses.
+12. Every remaining destination is counted in exactly one row of each list, and picking a row leaves just the destinations that it counted.
+13. If I pick a row and undo it, I get back exactly the screen that I had.
+14. After a pick, I'm offered just the characters that lead to a destination within it.
 
 ## Other rules
 - A destination is one house of one street of one town. A street that has no houses is never offered, so a map that wants it offered gives it a house such as "Centre".
 - A forced completion isn't typed for the driver. The screen reports it, and the display takes it with one command, which one backspace undoes.
 - The program is sized for a few million destinations, all in memory.
-- The list is in order of the main names of town, street and house, with numbers compared by value, whatever their script or leading zeros. It keeps that order when a row shows an alternate name.
+- Each list is in order of the main names of town, street and house, with numbers compared by value, whatever their script or leading zeros. It keeps that order when a row shows an alternate name.
 - Typing moves the window to the top of the list. Changing the field doesn't move it.
-- A change of field isn't a step that backspace undoes. Backspace returns to the field in which the character was typed.
+- A change of field or of list isn't a step that backspace undoes. Backspace returns to the field, the list and the pick that there were just before the step.
+- A pick lasts until it's undone or the next `OPEN`. So to get from one town to its namesake, the driver goes back first.
+- A position that doesn't fit in a signed 64-bit number is malformed, so `PICK` gives it `bad_argument`, as `GOTO` does.
 - A typed character that the knob lacks is folded as names are, so Ü types u, ß types ss in one step, and a hyphen types a space.
 - Apostrophes are left out of names, and any other run of punctuation is one space. So a typed apostrophe, or a second space, is refused. So is a character that ends in punctuation, such as ⑴, at the end of a name.
 - An Arabic mark's isolated form, such as U+FE76, stands on a space, so it separates words as ¨ does.
@@ -33,4 +38,5 @@
 - Updates from several suppliers apply in the order in which they commit, and the later one wins.
 - When memory is short, an update that adds or replaces anything gets `not_saved`, and one that only drops things is let through. One that runs out of memory anyway has its connection reset.
 - A restart of the same build needs about the memory that the map was served in. If the limit is lowered until the map takes over three quarters of it, even an update that only drops things is refused.
+- A saved map needn't fit the same memory in a later build. No spelling is withheld to save room, and whoever runs the server raises the limit.
 - An entry lasts as long as its connection, which is closed after an hour of silence, an unknown command or a line that's too long.
