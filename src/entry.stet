@@ -4,7 +4,7 @@ part proofs/entry
 import ./atlas { Atlas }
 import ./choices { Choices }
 import ./letters
-import ./search { Destination, Field, matches, Query }
+import ./search { Counts, Destination, Field, matches, Query }
 
 pub type Rows = Int where 1 <= it <= 100
 
@@ -20,17 +20,17 @@ pub type Key =
 pub type Refusal = not_offered | nothing_to_complete | nothing_to_undo
 
 // All that a backspace restores. `top` is the position in the list of the window's first row.
-pub data View { query: Query, field: Field, count: Size, choices: Choices, top: Size }
+pub data View { query: Query, field: Field, counts: Counts, choices: Choices, top: Size }
 
 spec fn View.is_right(self, atlas: Atlas, rows: Int) -> Bool {
-  @count == matches(atlas, @query).size
+  @counts.are_right(atlas, @query)
     and @choices.are_right(atlas, @query, @field)
-    and @top <= max(@count - rows, 0)
+    and @top <= max(@counts.houses - rows, 0)
 }
 
 // True if this is `before` with its window at `top`, or at the end of the list that's nearest.
 spec fn View.is_scrolled(self, before: View, top: Int, rows: Int) -> Bool {
-  identical(self, View { ..before, top: @top }) and @top == max(min(top, @count - rows), 0)
+  identical(self, View { ..before, top: @top }) and @top == max(min(top, @counts.houses - rows), 0)
 }
 
 // `earlier` has a view for each time that letters were typed, so the map's names limit its size.
@@ -61,11 +61,11 @@ pub fn Entry.new(atlas: Frozen<Atlas>, rows: Rows) -> Entry {
   claim result.is_new(atlas, rows)
 
   query = Query {}
-  count = search.count(atlas.value, query)
+  counts = search.count(atlas.value, query)
   view = View {
     query,
     field: :town,
-    count,
+    counts,
     choices: choices.find(atlas.value, query, :town),
     top: 0,
   }
@@ -88,7 +88,7 @@ pub fn Entry.press(edit self, key: Key) {
     succeeds and @view.query.extends(old @view.query, old @view.field, [character])
   }
 
-  claim if succeeds and key is :type_character(_) | :complete { @view.count > 0 }
+  claim if succeeds and key is :type_character(_) | :complete { @view.counts.houses > 0 }
 
   // Any other character is typed as it folds, and is refused only if that would leave nothing.
   claim if key is :type_character(character) and not (old @view.choices.next).has(character) {
@@ -170,7 +170,7 @@ pub fn Entry.pressed(self, key: Key) -> Entry {
 }
 
 // The list stops scrolling once its last row is in the window.
-fn Entry.last_top(self) -> Int { max(@view.count - @rows, 0) }
+fn Entry.last_top(self) -> Int { max(@view.counts.houses - @rows, 0) }
 
 // A keyboard may send a character that the knob doesn't have, such as Ü for u, or ß for ss.
 fn Entry.letters_for(self, character: Char) -> List<Char> {
@@ -182,10 +182,10 @@ fn Entry.type_letters(edit self, typed: [Char]) {
   if typed.is_empty() { fail Refusal.not_offered }
   field = @view.field
   query = @view.query.extended(field, typed)
-  count = search.count(@atlas.value, query)
+  counts = search.count(@atlas.value, query)
   proof choices.finds_when_leading_on(@atlas.value, @view.query, field, typed, query)
-  if count == 0 { fail Refusal.not_offered }
+  if counts.houses == 0 { fail Refusal.not_offered }
 
   @earlier.push(@view)
-  @view = View { query, field, count, choices: choices.find(@atlas.value, query, field), top: 0 }
+  @view = View { query, field, counts, choices: choices.find(@atlas.value, query, field), top: 0 }
 }

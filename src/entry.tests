@@ -90,7 +90,7 @@ test "scrolling stops at both ends of the list" {
 test "on an empty map nothing is offered" {
   var entry = Entry(Frozen.of(Atlas.empty()), 3)
   entry.press(:scroll_by(1))
-  expect entry.view.count == 0 and entry.view.top == 0
+  expect entry.view.counts.houses == 0 and entry.view.top == 0
   expect entry.view.choices.next.is_empty() and entry.window().is_empty()
 }
 
@@ -135,7 +135,7 @@ test "any run of keys shows what a plain model does" (towns: SmallMap, moves: Li
 
     list = remaining(atlas, now.query)
     expect Position { query: entry.view.query, field: entry.view.field, top: entry.view.top } == now
-    expect entry.view.count == list.size
+    expect entry.view.counts.houses == list.size
     expect entry.view.choices.next == useful_letters(atlas, now.query, now.field)
     expect entry.window() == list[now.top..].first_items(2)
   }

@@ -76,7 +76,7 @@ fn of(entry: Entry) -> Screen {
     },
     next: text_of(view.choices.next),
     completion: text_of(view.choices.completion),
-    count: view.count,
+    count: view.counts.houses,
     top: view.top,
     rows: entry.window().map(destination => row_for(destination, view.query)),
   }

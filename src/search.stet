@@ -12,6 +12,9 @@ pub data Query { town: List<Char> = [], street: List<Char> = [], number: List<Ch
 
 pub data Destination { town: Frozen<Town>, street: Frozen<Street>, house: Frozen<Label> }
 
+// How many destinations remain, which is `houses`, and how many towns and streets they're in.
+pub data Counts { towns: Size = 0, streets: Size = 0, houses: Size = 0 }
+
 pub fn Query.typed(self, field: Field) -> [Char] {
   match field {
     :town => @town
@@ -93,20 +96,54 @@ pub spec fn matches_in_street(
     .map(house => Destination { town, street, house })
 }
 
-// ## Searching
-
-pub fn count(atlas: Atlas, query: Query) -> Size {
-  claim result == matches(atlas, query).size
-
-  atlas.towns.sum(town => count_in_town(town, query))
+// The towns that have a destination that fits.
+pub spec fn towns_left(atlas: Atlas, query: Query) -> [Frozen<Town>] {
+  atlas.towns.filter(town => matches_in_town(town, query).size > 0)
 }
 
-fn count_in_town(town: Frozen<Town>, query: Query) -> Int {
-  claim result == matches_in_town(town, query).size
+pub spec fn streets_left(town: Frozen<Town>, query: Query) -> [Frozen<Street>] {
+  if not town.label.begins_with(query.town) { return [] }
+  town.streets.filter(street => matches_in_street(town, street, query).size > 0)
+}
 
-  if not town.label.fits(query.town) { return 0 }
+pub spec fn Counts.are_right(self, atlas: Atlas, query: Query) -> Bool {
+  @towns == towns_left(atlas, query).size
+    and @streets == atlas.towns.sum(town => streets_left(town, query).size)
+    and @houses == matches(atlas, query).size
+}
+
+// ## Searching
+
+// One walk counts all three, since a walk over every house is most of what a slow key costs.
+pub fn count(atlas: Atlas, query: Query) -> Counts {
+  claim result.are_right(atlas, query)
+
+  var counts = Counts {}
+  for town in atlas.towns {
+    in_town = count_in_town(town, query)
+    counts.towns += in_town.towns
+    counts.streets += in_town.streets
+    counts.houses += in_town.houses
+  }
+
+  counts
+}
+
+fn count_in_town(town: Frozen<Town>, query: Query) -> Counts {
+  claim result.houses == matches_in_town(town, query).size
+  claim result.streets == streets_left(town, query).size
+  claim result.towns == min(result.houses, 1)
+
+  if not town.label.fits(query.town) { return Counts {} }
   if not query.number.is_empty() { town.prefetch_houses() }
-  town.streets.sum(street => count_in_street(street.value, query))
+  var streets = 0, houses = 0
+  for street in town.streets {
+    in_street = count_in_street(street.value, query)
+    if in_street > 0 { streets += 1 }
+    houses += in_street
+  }
+
+  Counts { towns: min(houses, 1), streets, houses }
 }
 
 fn count_in_street(street: Street, query: Query) -> Int {

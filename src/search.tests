@@ -17,14 +17,19 @@ fn bavaria() -> Atlas {
 }
 
 test "a destination is counted once, however many of its names fit" {
-  expect count(bavaria(), query_of("m", "", "")) == 5
-  expect count(bavaria(), query_of("nur", "", "")) == 1
-  expect count(bavaria(), query_of("", "maximilianstr", "")) == 2
+  expect count(bavaria(), query_of("m", "", "")).houses == 5
+  expect count(bavaria(), query_of("nur", "", "")).houses == 1
+  expect count(bavaria(), query_of("", "maximilianstr", "")).houses == 2
 }
 
 test "the end mark tells house 1 from house 12" {
-  expect count(bavaria(), query_of("", "", "1")) == 5
-  expect count(bavaria(), query_of("", "", "1$")) == 3
+  expect count(bavaria(), query_of("", "", "1")).houses == 5
+  expect count(bavaria(), query_of("", "", "1$")).houses == 3
+}
+
+test "a town or a street is counted only if a destination remains in it" {
+  expect count(bavaria(), Query {}) == Counts { towns: 2, streets: 3, houses: 6 }
+  expect count(bavaria(), query_of("", "", "17")) == Counts { towns: 1, streets: 1, houses: 1 }
 }
 
 test "a window runs on from one street and town to the next" {
@@ -40,7 +45,12 @@ test "the count and every window agree with a plain search" (
   atlas = small_atlas(towns)
   query = query_after(atlas, turns)
   expected = remaining(atlas, query)
-  expect count(atlas, query) == expected.size
+  expect count(atlas, query) == Counts {
+    towns: Set.of(expected.map(each => each.town.id)).size,
+    streets: Set.of(expected.map(each => (each.town.id, each.street.id))).size,
+    houses: expected.size,
+  }
+
   for top in 0..=expected.size {
     for rows in [0, 1, 3, 7] {
       expect window(atlas, query, top, rows) == expected[top..].first_items(rows)
