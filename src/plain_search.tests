@@ -1,6 +1,7 @@
 // A slow, plain search to compare the real one with, and small maps whose names overlap a lot.
 import ./atlas { Atlas }
 import ./label { Label }
+import ./listing { Item, Kind, Listed }
 import ./sample_maps { atlas_of, street, town }
 import ./search { Destination, Field, Query }
 import ./update { Change }
@@ -50,6 +51,26 @@ pub fn remaining(atlas: Atlas, query: Query) -> List<Destination> {
   }
 
   found
+}
+
+// Counts each destination that remains in the row of its town, its street or its house.
+pub fn whole_list(atlas: Atlas, query: Query, kind: Kind) -> List<Listed> {
+  var rows = List<Listed>()
+  for destination in remaining(atlas, query) {
+    item: Item = match kind {
+      :towns => :town(destination.town)
+      :streets => :street(destination.town, destination.street)
+      :houses => :house(destination)
+    }
+
+    if rows.find_where(row => row.item == item) is some(at) {
+      rows[at].count += 1
+    } else {
+      rows.push(Listed { item, count: 1 })
+    }
+  }
+
+  rows
 }
 
 fn begins(label: Label, typed: [Char]) -> Bool {

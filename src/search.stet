@@ -129,7 +129,7 @@ pub fn count(atlas: Atlas, query: Query) -> Counts {
   counts
 }
 
-fn count_in_town(town: Frozen<Town>, query: Query) -> Counts {
+pub fn count_in_town(town: Frozen<Town>, query: Query) -> Counts {
   claim result.houses == matches_in_town(town, query).size
   claim result.streets == streets_left(town, query).size
   claim result.towns == min(result.houses, 1)
@@ -146,7 +146,7 @@ fn count_in_town(town: Frozen<Town>, query: Query) -> Counts {
   Counts { towns: min(houses, 1), streets, houses }
 }
 
-fn count_in_street(street: Street, query: Query) -> Int {
+pub fn count_in_street(street: Street, query: Query) -> Int {
   claim result
     == if street.label.begins_with(query.street) {
       street.houses.count(house => house.begins_with(query.number))
@@ -220,7 +220,7 @@ spec fn is_window(
   identical(found, part_of(list, top, rows)) and (found.size == rows or passed == list.size)
 }
 
-pub spec fn part_of(list: [Destination], top: Int, rows: Int) -> [Destination] {
+pub spec fn part_of<T: Exact>(list: [T], top: Int, rows: Int) -> [T] {
   start = min(max(top, 0), list.size)
   list[start..min(start + max(rows, 0), list.size)]
 }

@@ -1,0 +1,97 @@
+// The three lists that the window can show: the towns, the streets or the houses that remain.
+import ./atlas { Atlas, Street, Town }
+import ./search { Counts, Destination, matches, part_of, Query }
+
+pub type Kind = towns | streets | houses
+
+// What one row of a list stands for.
+pub type Item = town(Frozen<Town>) | street(Frozen<Town>, Frozen<Street>) | house(Destination)
+
+// `count` is how many of the item's destinations remain.
+pub data Listed { item: Item, count: Size }
+
+// Returns the number of rows in the whole list.
+pub fn Kind.size(self, counts: Counts) -> Size {
+  match self {
+    :towns => counts.towns
+    :streets => counts.streets
+    :houses => counts.houses
+  }
+}
+
+// ## What a list should have
+
+pub spec fn items(atlas: Atlas, query: Query, kind: Kind) -> [Item] {
+  match kind {
+    :towns => search.towns_left(atlas, query).map(town => Item.town(town))
+    :streets => atlas.towns.flat_map(town => street_items(town, query))
+    :houses => matches(atlas, query).map(destination => Item.house(destination))
+  }
+}
+
+spec fn street_items(town: Frozen<Town>, query: Query) -> [Item] {
+  search.streets_left(town, query).map(street => Item.street(town, street))
+}
+
+// The destinations that this item's row counts.
+pub spec fn Item.destinations(self, query: Query) -> [Destination] {
+  match self {
+    :town(town) => search.matches_in_town(town, query)
+    :street(town, street) => search.matches_in_street(town, street, query)
+    :house(destination) => [destination]
+  }
+}
+
+// True if there's a row for each of these items, in order and with the right count.
+pub spec fn are_rows_for(found: [Listed], list: [Item], query: Query) -> Bool {
+  identical(found.map(row => row.item), list)
+    and every row in found { row.count == row.item.destinations(query).size }
+}
+
+// ## Listing
+
+// Returns up to `rows` rows of the list, after skipping the first `top` of them.
+pub fn window(atlas: Atlas, query: Query, kind: Kind, top: Size, rows: Size) -> List<Listed> {
+  claim are_rows_for(result, part_of(items(atlas, query, kind), top, rows), query)
+
+  match kind {
+    :towns => town_window(atlas, query, top, rows)
+    :streets => street_window(atlas, query, top, rows)
+    :houses => search.window(atlas, query, top, rows)
+      .map(destination => Listed { item: :house(destination), count: 1 })
+  }
+}
+
+fn town_window(atlas: Atlas, query: Query, top: Size, rows: Size) -> List<Listed> {
+  claim are_rows_for(result, part_of(items(atlas, query, :towns), top, rows), query)
+
+  var found = List<Listed>(), passed = 0
+  for town in atlas.towns {
+    if found.size == rows { continue }
+    count = search.count_in_town(town, query).houses
+    if count == 0 { continue }
+    if passed >= top { found.push(Listed { item: :town(town), count }) }
+    passed += 1
+  }
+
+  found
+}
+
+fn street_window(atlas: Atlas, query: Query, top: Size, rows: Size) -> List<Listed> {
+  claim are_rows_for(result, part_of(items(atlas, query, :streets), top, rows), query)
+
+  var found = List<Listed>(), passed = 0
+  for town in atlas.towns {
+    if found.size == rows or not town.label.fits(query.town) { continue }
+    if not query.number.is_empty() { town.prefetch_houses() }
+    for street in town.streets {
+      if found.size == rows { continue }
+      count = search.count_in_street(street.value, query)
+      if count == 0 { continue }
+      if passed >= top { found.push(Listed { item: :street(town, street), count }) }
+      passed += 1
+    }
+  }
+
+  found
+}
