@@ -40,14 +40,17 @@ A request is one line of UTF-8, and its reply is one line of JSON. An error is `
 | `TYPE c` | Types one character, which may be a space. The error is `not_offered` if no destination would be left |
 | `COMPLETE` | Types the forced completion, or is `nothing_to_complete` |
 | `BACK` | Undoes the latest `TYPE` or `COMPLETE`, restoring the field, the list and the position, or is `nothing_to_undo` |
+| `LIST towns`, `LIST streets`, `LIST houses` | Chooses what the window lists, and moves it to the top. An entry begins with houses |
 | `SCROLL n`, `GOTO n` | Moves the window by n rows, or to position n. It stops at the ends of the list |
 | `STATUS` | Replies with the latest map's `version` and its number of `towns` |
 
 All but `STATUS` reply with a screen. A request that's refused changes nothing.
 - `next` has the characters that can come next in `field`, and `completion` has those that have to.
 - The characters are lower-case letters without accents, digits, the space, and `$`, which means "that's the whole name". So `1` finds houses 1 and 12, and `1$` only house 1.
-- `count` is the number of destinations that remain, and `rows` shows them from position `top`, counting from 0.
+- `count` is the number of destinations that remain.
+- `list` says what's listed, `size` is the number of rows in that whole list, and `rows` shows them from position `top`, counting from 0.
 - A row has the names that fit what was typed. Its `id` is the town's id, the street's id and the house's main name.
+- Each town or street in which a destination remains has one row in its list, even if it has a namesake. The row has the `count` of those destinations, as in `{"town":"München","id":["m"],"count":2}` and `{"town":"München","street":"Marienplatz","id":["m","1"],"count":2}`.
 
 A name is found by its start, with or without abbreviations (Abbey Rd, Saint Albans, Hauptstr.), and with an umlaut dropped or written out (Koln, Koeln).
 - The words Platz and Pl. stand for each other anywhere in a town's or a street's name. Marienpl. is also found as Marienplatz, but not the other way around, so that Karlsplatz completes in one go.
@@ -119,6 +122,6 @@ A destination *remains* if its town, street and house each have a spelling that 
 
 ## How it's built
 - **letters**, **spellings** and **label** turn names into what can be typed. The abbreviations are a table in spellings.stet.
-- **atlas** is one unchanging version of the map. **search** and **choices** look through it, and **entry** keeps a driver's place.
+- **atlas** is one unchanging version of the map. **search** and **choices** look through it, **listing** makes the window's rows, and **entry** keeps a driver's place.
 - **update** turns a supplier's changes into edits, and **state** saves them.
 - **talk** and **supplier** handle a connection, with **protocol** for requests and **screen** for replies.

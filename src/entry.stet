@@ -4,6 +4,7 @@ part proofs/entry
 import ./atlas { Atlas }
 import ./choices { Choices }
 import ./letters
+import ./listing { Listed }
 import ./search { Counts, Destination, Field, matches, Query }
 
 pub type Rows = Int where 1 <= it <= 100
@@ -13,6 +14,7 @@ pub type Key =
   | complete
   | back
   | focus(Field)
+  | list(listing.Kind)
   | scroll_by(Int)
   | scroll_to(Int)
 
@@ -20,17 +22,27 @@ pub type Key =
 pub type Refusal = not_offered | nothing_to_complete | nothing_to_undo
 
 // All that a backspace restores. `top` is the position in the list of the window's first row.
-pub data View { query: Query, field: Field, counts: Counts, choices: Choices, top: Size }
+pub data View {
+  query: Query,
+  field: Field,
+  counts: Counts,
+  choices: Choices,
+  list: listing.Kind,
+  top: Size,
+}
+
+// Returns the number of rows in the whole list.
+pub fn View.size(self) -> Size { @list.size(@counts) }
 
 spec fn View.is_right(self, atlas: Atlas, rows: Int) -> Bool {
   @counts.are_right(atlas, @query)
     and @choices.are_right(atlas, @query, @field)
-    and @top <= max(@counts.houses - rows, 0)
+    and @top <= max(@size() - rows, 0)
 }
 
 // True if this is `before` with its window at `top`, or at the end of the list that's nearest.
 spec fn View.is_scrolled(self, before: View, top: Int, rows: Int) -> Bool {
-  identical(self, View { ..before, top: @top }) and @top == max(min(top, @counts.houses - rows), 0)
+  identical(self, View { ..before, top: @top }) and @top == max(min(top, @size() - rows), 0)
 }
 
 // `earlier` has a view for each time that letters were typed, so the map's names limit its size.
@@ -47,13 +59,14 @@ pub type Entry {
   // An entry stays on its version of the map.
   claim every method { identical(@atlas, old @atlas) and @rows == old @rows }
 
-// An entry begins in the town field, at the top of the list, with nothing typed or to undo.
+// An entry begins in the town field, at the top of the houses, with nothing typed or to undo.
 pub spec fn Entry.is_new(self, atlas: Frozen<Atlas>, rows: Int) -> Bool {
   identical(@atlas, atlas)
     and @rows == rows
     and @earlier.is_empty()
     and @view.query == Query {}
     and @view.field is :town
+    and @view.list is :houses
     and @view.top == 0
 }
 
@@ -67,17 +80,23 @@ pub fn Entry.new(atlas: Frozen<Atlas>, rows: Rows) -> Entry {
     field: :town,
     counts,
     choices: choices.find(atlas.value, query, :town),
+    list: :houses,
     top: 0,
   }
 
   Entry { atlas, rows, view, earlier: [] }
 }
 
-pub fn Entry.window(self) -> List<Destination> {
-  claim identical(result, search.part_of(matches(@atlas.value, @view.query), @view.top, @rows))
-  claim every destination in result { destination.fits(@view.query) }
+pub fn Entry.window(self) -> List<Listed> {
+  claim listing.are_rows_for(result, search.part_of(@items(), @view.top, @rows), @view.query)
+  claim every row in result { row.item.fits(@view.query) }
 
-  search.window(@atlas.value, @view.query, @view.top, @rows)
+  listing.window(@atlas.value, @view.query, @view.list, @view.top, @rows)
+}
+
+// The whole list that the window shows a part of.
+pub spec fn Entry.items(self) -> [listing.Item] {
+  listing.items(@atlas.value, @view.query, @view.list)
 }
 
 pub fn Entry.press(edit self, key: Key) {
@@ -131,16 +150,21 @@ pub fn Entry.press(edit self, key: Key) {
     match key {
       :type_character(_) | :complete => identical(@earlier, old @earlier + [old @view])
       :back => identical(@earlier + [@view], old @earlier)
-      :focus(_) | :scroll_by(_) | :scroll_to(_) =>
+      :focus(_) | :list(_) | :scroll_by(_) | :scroll_to(_) =>
         identical(@earlier, old @earlier) and @view.query == old @view.query
     }
   }
 
-  // Where each key leaves the field and the window.
+  // Where each key leaves the field, the kind of list and the window.
   claim match key {
-    :type_character(_) | :complete => fails or (@view.field == old @view.field and @view.top == 0)
+    :type_character(_) | :complete =>
+      fails or (@view.field == old @view.field and @view.list == old @view.list and @view.top == 0)
     :back => true
-    :focus(field) => succeeds and @view.field == field and @view.top == old @view.top
+    :focus(field) => succeeds
+      and @view.field == field
+      and @view.list == old @view.list
+      and @view.top == old @view.top
+    :list(list) => succeeds and identical(@view, View { ..old @view, list, top: 0 })
     :scroll_by(rows) => succeeds and @view.is_scrolled(old @view, old @view.top + rows, @rows)
     :scroll_to(position) => succeeds and @view.is_scrolled(old @view, position, @rows)
   }
@@ -155,6 +179,7 @@ pub fn Entry.press(edit self, key: Key) {
     :focus(field) => {
       @view = View { ..@view, field, choices: choices.find(@atlas.value, @view.query, field) }
     }
+    :list(list) => @view = View { ..@view, list, top: 0 }
     :scroll_by(rows) => @view.top += rows.clamp(-@view.top, @last_top() - @view.top)
     :scroll_to(position) => @view.top = position.clamp(0, @last_top())
   }
@@ -170,7 +195,7 @@ pub fn Entry.pressed(self, key: Key) -> Entry {
 }
 
 // The list stops scrolling once its last row is in the window.
-fn Entry.last_top(self) -> Int { max(@view.counts.houses - @rows, 0) }
+fn Entry.last_top(self) -> Int { max(@view.size() - @rows, 0) }
 
 // A keyboard may send a character that the knob doesn't have, such as Ü for u, or ß for ss.
 fn Entry.letters_for(self, character: Char) -> List<Char> {
@@ -187,5 +212,5 @@ fn Entry.type_letters(edit self, typed: [Char]) {
   if counts.houses == 0 { fail Refusal.not_offered }
 
   @earlier.push(@view)
-  @view = View { query, field, counts, choices: choices.find(@atlas.value, query, field), top: 0 }
+  @view = View { ..@view, query, counts, choices: choices.find(@atlas.value, query, field), top: 0 }
 }

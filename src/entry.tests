@@ -1,4 +1,4 @@
-import ./plain_search { remaining, small_atlas, SmallMap, useful_letters, with_letters }
+import ./plain_search { remaining, small_atlas, SmallMap, useful_letters, whole_list, with_letters }
 import ./sample_maps { atlas_of, street, town }
 
 fn new_entry() -> Entry {
@@ -94,9 +94,14 @@ test "on an empty map nothing is offered" {
   expect entry.view.choices.next.is_empty() and entry.window().is_empty()
 }
 
-type Move = turn_and_press(u8) | complete | back | focus(Field) | scroll(i8)
+type Move = turn_and_press(u8) | complete | back | focus(Field) | list(listing.Kind) | scroll(i8)
 
-data Position { query: Query = Query {}, field: Field = :town, top: Int = 0 }
+data Position {
+  query: Query = Query {},
+  field: Field = :town,
+  list: listing.Kind = :houses,
+  top: Int = 0,
+}
 
 test "any run of keys shows what a plain model does" (towns: SmallMap, moves: List<Move>) {
   atlas = small_atlas(towns)
@@ -109,14 +114,14 @@ test "any run of keys shows what a plain model does" (towns: SmallMap, moves: Li
         letter = useful[turn % useful.size]
         entry.press(:type_character(letter))
         past.push(now)
-        now = Position { query: with_letters(now.query, now.field, [letter]), field: now.field }
+        now = Position { ..now, query: with_letters(now.query, now.field, [letter]), top: 0 }
       }
       :complete => {
         if useful_letters(atlas, now.query, now.field).size != 1 { continue }
         entry.press(:complete)
         past.push(now)
         while useful_letters(atlas, now.query, now.field) is [only] {
-          now = Position { query: with_letters(now.query, now.field, [only]), field: now.field }
+          now = Position { ..now, query: with_letters(now.query, now.field, [only]), top: 0 }
         }
       }
       :back => {
@@ -127,16 +132,22 @@ test "any run of keys shows what a plain model does" (towns: SmallMap, moves: Li
         entry.press(:focus(field))
         now.field = field
       }
+      :list(list) => {
+        entry.press(:list(list))
+        now = Position { ..now, list, top: 0 }
+      }
       :scroll(rows) => {
         entry.press(:scroll_by(rows))
-        now.top = max(min(now.top + rows, remaining(atlas, now.query).size - 2), 0)
+        now.top = max(min(now.top + rows, whole_list(atlas, now.query, now.list).size - 2), 0)
       }
     }
 
-    list = remaining(atlas, now.query)
-    expect Position { query: entry.view.query, field: entry.view.field, top: entry.view.top } == now
-    expect entry.view.counts.houses == list.size
+    View { query, field, list, top, .. } = entry.view
+    rows = whole_list(atlas, now.query, now.list)
+    expect Position { query, field, list, top } == now
+    expect entry.view.counts.houses == remaining(atlas, now.query).size
+    expect entry.view.size() == rows.size
     expect entry.view.choices.next == useful_letters(atlas, now.query, now.field)
-    expect entry.window() == list[now.top..].first_items(2)
+    expect entry.window() == rows[now.top..].first_items(2)
   }
 }

@@ -19,6 +19,15 @@ pub fn Kind.size(self, counts: Counts) -> Size {
   }
 }
 
+// Returns as many as it has of the town's id, the street's id and the house's main name.
+pub fn Item.id(self) -> List<Text> {
+  match self {
+    :town(town) => [town.id]
+    :street(town, street) => [town.id, street.id]
+    :house(Destination { town, street, house }) => [town.id, street.id, house.names[0]]
+  }
+}
+
 // ## What a list should have
 
 pub spec fn items(atlas: Atlas, query: Query, kind: Kind) -> [Item] {
@@ -39,6 +48,15 @@ pub spec fn Item.destinations(self, query: Query) -> [Destination] {
     :town(town) => search.matches_in_town(town, query)
     :street(town, street) => search.matches_in_street(town, street, query)
     :house(destination) => [destination]
+  }
+}
+
+pub spec fn Item.fits(self, query: Query) -> Bool {
+  match self {
+    :town(town) => town.label.begins_with(query.town)
+    :street(town, street) =>
+      town.label.begins_with(query.town) and street.label.begins_with(query.street)
+    :house(destination) => destination.fits(query)
   }
 }
 

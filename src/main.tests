@@ -102,8 +102,8 @@ test "an address is entered from its number to its town, by alternate names" {
     expect screen_after("display", ["TYPE s", "FIELD town"]).next == "jy"
     expect send("display", "TYPE J")
       == `{"version":1,"field":"town","typed":{"town":"j","street":"","number":"s"},"next":"o",`
-        + `"completion":"orvik$","count":1,"top":0,"rows":[{"town":"Jórvík","street":"Shambles",`
-        + `"number":"Shrine","id":["york","1","35"]}]}`
+        + `"completion":"orvik$","count":1,"list":"houses","size":1,"top":0,`
+        + `"rows":[{"town":"Jórvík","street":"Shambles","number":"Shrine","id":["york","1","35"]}]}`
     expect screen_after("display", ["COMPLETE"]).typed.town == "jorvik$"
   })
 }
@@ -211,6 +211,64 @@ test "displays that type while an update commits each see one whole version" {
   })
 }
 
+// ## Lists and picks
+
+const namesakes = [
+  `TOWN {"id":"m","names":["München","Munich"]}`,
+  `STREET {"town":"m","id":"1","names":["Hauptstraße"],"houses":[["1"],["2"],["12"]]}`,
+  `STREET {"town":"m","id":"2","names":["Marienplatz"],"houses":[["1"],["8","Rathaus"]]}`,
+  `TOWN {"id":"nb","names":["Neuburg"]}`,
+  `STREET {"town":"nb","id":"1","names":["Ring"],"houses":[]}`,
+  `TOWN {"id":"n1","names":["Neustadt"]}`,
+  `STREET {"town":"n1","id":"1","names":["Hauptstr."],"houses":[["1"],["3"]]}`,
+  `STREET {"town":"n1","id":"2","names":["Amselweg"],"houses":[["2"]]}`,
+  `TOWN {"id":"n2","names":["Neustadt"]}`,
+  `STREET {"town":"n2","id":"1","names":["Bergweg"],"houses":[["5"]]}`,
+  `STREET {"town":"n2","id":"2","names":["Bergweg"],"houses":[["5"],["7"]]}`,
+]
+
+// The scenario begins with an entry of two rows.
+fn with_namesakes(scenario: fn()) {
+  with_server(() => {
+    expect update("setup", namesakes) == `{"version":1}`
+    _ = press(["OPEN 2"])
+    scenario()
+  })
+}
+
+fn press(lines: [Str]) -> Screen { screen_after("display", lines) }
+
+fn press_and_type(lines: [Str], text: Str) -> Screen {
+  var shown = press(lines)
+  for character in text.chars { shown = press(["TYPE {character}"]) }
+  shown
+}
+
+test "the window lists and scrolls by towns or by streets, each with its count" {
+  with_namesakes(() => {
+    first = press(["SCROLL 0"])
+    expect first.list == :houses and first.size == 11
+
+    towns = press(["LIST towns"])
+    expect towns.list == :towns and towns.size == 3 and towns.count == 11
+    expect send("display", "SCROLL 0").ends_with(
+      `"rows":[{"town":"München","id":["m"],"count":5},{"town":"Neustadt","id":["n1"],"count":3}]}`
+    )
+    expect press(["GOTO 9"]).top == 1
+
+    streets = press(["LIST streets"])
+    expect streets.list == :streets and streets.top == 0 and streets.size == 6
+    expect send("display", "GOTO 2").ends_with(
+      `"rows":[{"town":"Neustadt","street":"Amselweg","id":["n1","2"],"count":1},`
+        + `{"town":"Neustadt","street":"Hauptstr.","id":["n1","1"],"count":2}]}`
+    )
+
+    expect press(["LIST streets"]) == streets
+    expect press(["LIST houses"]) == first
+    expect send("display", "BACK") == `{"error":"nothing_to_undo"}`
+  })
+}
+
 // ## Spellings
 
 fn street_line(town: Str, id: Int, name: Str, numbers: [Str] = ["1"]) -> Text {
@@ -243,11 +301,7 @@ fn put_towns(names: [Str]) -> Text {
 }
 
 // Types the text in one field of a new entry.
-fn screen_for(field: Str, text: Str) -> Screen {
-  var shown = screen_after("display", ["OPEN 9", "FIELD {field}"])
-  for character in text.chars { shown = screen_after("display", ["TYPE {character}"]) }
-  shown
-}
+fn screen_for(field: Str, text: Str) -> Screen { press_and_type(["OPEN 9", "FIELD {field}"], text) }
 
 test "Marienpl. is found as Marienplatz, and Karlsplatz still completes in one go" {
   with_server(() => {
@@ -435,7 +489,7 @@ test "whatever fails, an update happens whole or not at all, and a confirmed one
 
 // By now the atlas from startup has been let go, so only the store has one.
 fn check_later_update(replay: Str = "") {
-  updated: List<(Text, Text, Text)> = [("york", "1", "1"), ("york", "1", "36")]
+  updated: List<List<Text>> = [["york", "1", "1"], ["york", "1", "36"]]
   with_map(() => {
     before = screen_after("display", ["OPEN 9"])
     reply = simulate(replay: replay, () => update("supplier", [

@@ -2,6 +2,7 @@
 import json
 import ./atlas { Id }
 import ./entry { Key, Rows }
+import ./listing
 import ./rejection { Rejection }
 import ./search { Field }
 import ./update { Change, StreetData, TownData }
@@ -33,9 +34,11 @@ fn parse_key(command: Str, argument: Str?) -> Key {
     ("COMPLETE", none) => :complete
     ("BACK", none) => :back
     ("FIELD", some(name)) => :focus(Field.from_name(name) else fail Rejection.bad_argument)
+    ("LIST", some(name)) => :list(listing.Kind.from_name(name) else fail Rejection.bad_argument)
     ("SCROLL", some(rows)) => :scroll_by(parse_int(rows))
     ("GOTO", some(position)) => :scroll_to(parse_int(position))
-    ("TYPE" | "COMPLETE" | "BACK" | "FIELD" | "SCROLL" | "GOTO", _) => fail Rejection.bad_argument
+    ("TYPE" | "COMPLETE" | "BACK" | "FIELD" | "LIST" | "SCROLL" | "GOTO", _) =>
+      fail Rejection.bad_argument
     else => fail Rejection.unknown_command
   }
 }

@@ -15,6 +15,8 @@ test "a malformed lookup is refused" {
     "TYPE ab",
     "BACK 2",
     "FIELD country",
+    "LIST",
+    "LIST town",
     "GOTO top",
     "SCROLL 99999999999999999999",
   ] {

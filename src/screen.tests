@@ -16,7 +16,7 @@ test "each field of a row shows the name that fits it, and the id stays the same
     for character in typed.chars { entry.press(:type_character(character)) }
 
     rows = of(entry).rows
-    expect rows.map(row => "{row.town}, {row.street} {row.number}") == [shown]
-    expect rows[0].id == ("bz", "7", "30")
+    expect rows.map(row => "{row.town}, {row.street else "?"} {row.number else "?"}") == [shown]
+    expect rows[0].id == ["bz", "7", "30"]
   }
 }

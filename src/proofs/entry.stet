@@ -2,10 +2,10 @@
 // be proved.
 part of entry
 
-// If a character is accepted, then however the driver scrolls or changes fields afterward, one
-// backspace brings back the whole entry, which is all that a screen is made from.
+// If a character is accepted, then however the driver scrolls or changes fields or lists
+// afterward, one backspace brings back the whole entry, which is all that a screen is made from.
 pub fn backspace_undoes_typing(before: Entry, character: Char, glances: [Key]) -> ProofOnly<Bool> {
-  require every key in glances { key is :focus(_) | :scroll_by(_) | :scroll_to(_) }
+  require every key in glances { key is :focus(_) | :list(_) | :scroll_by(_) | :scroll_to(_) }
   claim succeeds and result
 
   var entry = copy before
