@@ -170,7 +170,34 @@ pub fn Label.name_for(self, typed: [Char]) -> Str {
   claim @is_shown_as(result, typed)
   claim never panics
 
-  spelling = @spellings.first_where(each => each.letters.starts_with(typed))
+  @names[@first_fit(typed).name]
+}
+
+// Returns the whole spelling that a pick types, of the name that's shown. It's the plain one if
+// that begins with what was typed, and otherwise the first in code point order that does.
+pub fn Label.spelling_for(self, typed: [Char]) -> Letters {
+  proved require @begins_with(typed)
+  claim typed.is_prefix_of(result)
+  claim any spelling in @spellings {
+    spelling.letters == result and @is_shown_as(@names[spelling.name], typed)
+  }
+
+  // A name's first spelling needn't be its plain one, since an earlier name may have that too.
+  shown = @first_fit(typed)
+  plain = letters_of(letters.fold_name(@names[shown.name]))
+  var least = shown.letters
+  for spelling in @spellings {
+    if spelling.name != shown.name or not spelling.letters.starts_with(typed) { continue }
+    if spelling.letters == plain { return plain }
+    if spelling.letters < least { least = spelling.letters }
+  }
+
+  least
+}
+
+fn Label.first_fit(self, typed: [Char]) -> read Spelling {
+  from self
+
+  @spellings.first_where(each => each.letters.starts_with(typed))
     else panic("only a label that fits is shown")
-  @names[spelling.name]
 }

@@ -14,6 +14,35 @@ test "the main name is shown for as long as it fits" {
   expect munich.name_for("muni".char_list()) == "Munich"
 }
 
+test "a pick types the shown name's plain spelling, or else its first in code point order" {
+  for (names, typed, whole) in [
+    ("München|Munich", "", "munchen$"),
+    ("München|Munich", "mue", "muenchen$"),
+    ("München|Munich", "muni", "munich$"),
+    ("München|Munich", "muenchen$", "muenchen$"),
+    ("Hauptstraße", "haupt", "hauptstrasse$"),
+    ("Hauptstr.", "haupt", "hauptstr$"),
+    ("Hauptstr.", "hauptstra", "hauptstrasse$"),
+    ("St Jürgen Road|Saar", "sa", "saint juergen rd$"),
+    ("Mt Mühl Road|Mount Muhl Road", "mo", "mount muehl rd$"),
+    ("Muhl Road|Mühl Road", "mue", "muehl rd$"),
+  ] {
+    label = Label.of_place(Names(names.split('|').map(name => Name(name))))
+    expect label.spelling_for(typed.char_list()) == whole.char_list()
+  }
+}
+
+test "whatever was typed of a name, the spelling that a pick types shows the same name" (
+  names: Names,
+  size: u8,
+) {
+  label = Label.of_place(names) catch _ { return }
+  for spelling in label.spellings {
+    typed = spelling.letters.first_items(size % 8)
+    expect label.name_for(label.spelling_for(typed)) == label.name_for(typed)
+  }
+}
+
 test "a name that can't be typed is refused" {
   expect Label.of_place(["Bath", "???"]) fails :unspellable_name
   expect Label.of_house([""]) fails :unspellable_name
