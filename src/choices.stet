@@ -1,4 +1,4 @@
-// Works out what can be typed next in one field, given what's in all three.
+// Works out what can be typed next in one field, given what's in all three and what's picked.
 part proofs/choices
 
 import ./atlas { Atlas, Street, Town }
@@ -147,7 +147,7 @@ fn Endings.add_town(edit self, town: Town, query: Query, field: Field) {
   claim (@common is not none)
     == ((old @common) is not none or town_leads_on(town, query, field, []))
 
-  if not town.label.fits(query.town) { return }
+  if not query.fits_town(town) { return }
   if field is not :town {
     if field is :number or not query.number.is_empty() { town.prefetch_houses() }
     for street in town.streets { @add_street(street.value, query, field) }
@@ -173,15 +173,17 @@ fn Endings.add_street(edit self, street: Street, query: Query, field: Field) {
 
   if field is :street {
     if has_destination(street, query) { @add_label(street.label, query.street) }
-  } else if street.label.fits(query.street) {
-    for house in street.houses { @add_label(house.value, query.number) }
+  } else if query.fits_street(street) {
+    for house in street.houses {
+      if query.admits_house(house.value) { @add_label(house.value, query.number) }
+    }
   }
 }
 
 fn has_destination(street: Street, query: Query) -> Bool {
   claim result == street_reaches(street, query.street, query.number)
 
-  street.label.fits(query.street) and street.houses.any(house => house.fits(query.number))
+  query.fits_street(street) and street.houses.any(house => query.fits_house(house.value))
 }
 
 fn Endings.add_label(edit self, label: Label, typed: [Char]) {

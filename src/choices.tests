@@ -45,10 +45,11 @@ test "a completion stops where a name could end, or be spelled another way" {
 
 test "the choices agree with a plain search that tries every letter" (
   towns: SmallMap,
+  pick: (Field, u8),
   turns: List<(Field, u8)>,
 ) {
   atlas = small_atlas(towns)
-  query = query_after(atlas, turns)
+  query = query_after(atlas, each(none, some(pick)), turns)
   for field in Field.all {
     choices = find(atlas, query, field)
     expect choices.next == useful_letters(atlas, query, field)

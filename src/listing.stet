@@ -100,7 +100,7 @@ fn street_window(atlas: Atlas, query: Query, top: Size, rows: Size) -> List<List
 
   var found = List<Listed>(), passed = 0
   for town in atlas.towns {
-    if found.size == rows or not town.label.fits(query.town) { continue }
+    if found.size == rows or not query.fits_town(town.value) { continue }
     if not query.number.is_empty() { town.prefetch_houses() }
     for street in town.streets {
       if found.size == rows { continue }

@@ -43,7 +43,8 @@ pub fn remaining(atlas: Atlas, query: Query) -> List<Destination> {
       for house in road.houses {
         if begins(place.label.value, query.town)
             and begins(road.label, query.street)
-            and begins(house.value, query.number) {
+            and begins(house.value, query.number)
+            and [place.id, road.id, house.names[0]].first_items(query.picked.size) == query.picked {
           found.push(Destination { town: place, street: road, house })
         }
       }
@@ -93,9 +94,17 @@ pub fn useful_letters(atlas: Atlas, query: Query, field: Field) -> List<Char> {
     .filter(letter => remaining(atlas, with_letters(query, field, [letter])).size > 0)
 }
 
-// Types a useful letter for each turn of the knob, so that the query still finds something.
-pub fn query_after(atlas: Atlas, turns: [(Field, u8)]) -> Query {
+// Picks one destination's town, street or house, if `pick` says to. It then types a useful letter
+// for each turn of the knob, so that the query still finds something.
+pub fn query_after(atlas: Atlas, pick: (Field, u8)?, turns: [(Field, u8)]) -> Query {
   var query = Query {}
+  all = remaining(atlas, query)
+  if pick is some((field, turn)) and all.size > 0 {
+    chosen = all[turn % all.size]
+    id: List<Text> = [chosen.town.id, chosen.street.id, chosen.house.names[0]]
+    query.picked = copy id[..Int(field) + 1]
+  }
+
   for (field, turn) in turns {
     letters = useful_letters(atlas, query, field)
     if letters.size > 0 {

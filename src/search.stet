@@ -7,8 +7,14 @@ import ./label { Label }
 
 pub type Field = town | street | number
 
-// The letters that have been typed in each field.
-pub data Query { town: List<Char> = [], street: List<Char> = [], number: List<Char> = [] }
+// The letters that have been typed in each field, and the id of the row that's picked. That has a
+// part for each picked field: the town's id, then the street's, and then the house's main name.
+pub data Query {
+  town: List<Char> = [],
+  street: List<Char> = [],
+  number: List<Char> = [],
+  picked: List<Text> = [],
+}
 
 pub data Destination { town: Frozen<Town>, street: Frozen<Street>, house: Frozen<Label> }
 
@@ -38,14 +44,45 @@ pub spec fn Query.extends(self, shorter: Query, field: Field, letters: [Char]) -
   @town == shorter.town + (if field is :town { letters } else { [] })
     and @street == shorter.street + (if field is :street { letters } else { [] })
     and @number == shorter.number + (if field is :number { letters } else { [] })
+    and @picked == shorter.picked
+}
+
+pub fn Query.fits_town(self, town: Town) -> Bool {
+  claim result == (@admits(:town, town.id) and town.label.begins_with(@town))
+
+  (@picked.size < 1 or @picked[0] == town.id) and town.label.fits(@town)
+}
+
+pub fn Query.fits_street(self, street: Street) -> Bool {
+  claim result == (@admits(:street, street.id) and street.label.begins_with(@street))
+
+  (@picked.size < 2 or @picked[1] == street.id) and street.label.fits(@street)
+}
+
+pub fn Query.fits_house(self, house: Label) -> Bool {
+  claim result == (@admits(:number, house.names[0]) and house.begins_with(@number))
+
+  @admits_house(house) and house.fits(@number)
+}
+
+pub fn Query.admits_house(self, house: Label) -> Bool {
+  @picked.size < 3 or @picked[2] == house.names[0]
 }
 
 // ## What a search should find
+
+// True unless something with another id is picked in that field.
+pub spec fn Query.admits(self, field: Field, id: Str) -> Bool {
+  @picked.size <= Int(field) or @picked[Int(field)] == id
+}
 
 pub spec fn Destination.fits(self, query: Query) -> Bool {
   @town.label.begins_with(query.town)
     and @street.label.begins_with(query.street)
     and @house.begins_with(query.number)
+    and query.admits(:town, @town.id)
+    and query.admits(:street, @street.id)
+    and query.admits(:number, @house.names[0])
 }
 
 pub spec fn Destination.is_on(self, atlas: Atlas) -> Bool {
@@ -81,7 +118,7 @@ pub spec fn matches(atlas: Atlas, query: Query) -> [Destination] {
 }
 
 pub spec fn matches_in_town(town: Frozen<Town>, query: Query) -> [Destination] {
-  if not town.label.begins_with(query.town) { return [] }
+  if not (query.admits(:town, town.id) and town.label.begins_with(query.town)) { return [] }
   town.streets.flat_map(street => matches_in_street(town, street, query))
 }
 
@@ -90,9 +127,9 @@ pub spec fn matches_in_street(
   street: Frozen<Street>,
   query: Query,
 ) -> [Destination] {
-  if not street.label.begins_with(query.street) { return [] }
+  if not (query.admits(:street, street.id) and street.label.begins_with(query.street)) { return [] }
   street.houses
-    .filter(house => house.begins_with(query.number))
+    .filter(house => query.admits(:number, house.names[0]) and house.begins_with(query.number))
     .map(house => Destination { town, street, house })
 }
 
@@ -102,7 +139,7 @@ pub spec fn towns_left(atlas: Atlas, query: Query) -> [Frozen<Town>] {
 }
 
 pub spec fn streets_left(town: Frozen<Town>, query: Query) -> [Frozen<Street>] {
-  if not town.label.begins_with(query.town) { return [] }
+  if not (query.admits(:town, town.id) and town.label.begins_with(query.town)) { return [] }
   town.streets.filter(street => matches_in_street(town, street, query).size > 0)
 }
 
@@ -134,7 +171,7 @@ pub fn count_in_town(town: Frozen<Town>, query: Query) -> Counts {
   claim result.streets == streets_left(town, query).size
   claim result.towns == min(result.houses, 1)
 
-  if not town.label.fits(query.town) { return Counts {} }
+  if not query.fits_town(town.value) { return Counts {} }
   if not query.number.is_empty() { town.prefetch_houses() }
   var streets = 0, houses = 0
   for street in town.streets {
@@ -148,15 +185,17 @@ pub fn count_in_town(town: Frozen<Town>, query: Query) -> Counts {
 
 pub fn count_in_street(street: Street, query: Query) -> Int {
   claim result
-    == if street.label.begins_with(query.street) {
-      street.houses.count(house => house.begins_with(query.number))
+    == if query.admits(:street, street.id) and street.label.begins_with(query.street) {
+      street.houses.count(
+        house => query.admits(:number, house.names[0]) and house.begins_with(query.number)
+      )
     } else {
       0
     }
 
-  if not street.label.fits(query.street) { return 0 }
-  if query.number.is_empty() { return street.houses.size }
-  street.houses.count(house => house.fits(query.number))
+  if not query.fits_street(street) { return 0 }
+  if query.number.is_empty() and query.picked.size < 3 { return street.houses.size }
+  street.houses.count(house => query.fits_house(house.value))
 }
 
 // Returns up to `rows` of the destinations that fit, after skipping the first `top` of them.
@@ -174,7 +213,7 @@ pub fn window(atlas: Atlas, query: Query, top: Size, rows: Size) -> List<Destina
     )
 
     spec before = atlas.towns[..t].flat_map(each => matches_in_town(each, query))
-    if found.size == rows or not town.label.fits(query.town) { continue }
+    if found.size == rows or not query.fits_town(town.value) { continue }
     if not query.number.is_empty() { town.prefetch_houses() }
     for s, street in town.streets {
       invariant is_window(
@@ -206,7 +245,7 @@ fn list_street(town: Frozen<Town>, street: Frozen<Street>, query: Query) -> List
   }
 
   street.houses
-    .filter(house => house.fits(query.number))
+    .filter(house => query.fits_house(house.value))
     .map(house => Destination { town, street, house })
 }
 

@@ -40,10 +40,11 @@ test "a window runs on from one street and town to the next" {
 
 test "the count and every window agree with a plain search" (
   towns: SmallMap,
+  pick: (Field, u8),
   turns: List<(Field, u8)>,
 ) {
   atlas = small_atlas(towns)
-  query = query_after(atlas, turns)
+  query = query_after(atlas, each(none, some(pick)), turns)
   expected = remaining(atlas, query)
   expect count(atlas, query) == Counts {
     towns: Set.of(expected.map(each => each.town.id)).size,
