@@ -19,9 +19,19 @@ In another bash, load a small map and type "Mue":
 
 The last reply is this screen, on one line:
 
-    {"version":1,"field":"town","typed":{"town":"mue","street":"","number":""},
-     "next":"n","completion":"nchen$","count":2,"top":0,
+    {"version":1,"field":"town","typed":{"town":"mue","street":"","number":""},"picked":[],
+     "next":"n","completion":"nchen$","count":2,"list":"houses","size":2,"top":0,
      "rows":[{"town":"München","street":"Marienplatz","number":"1","id":["m","1","1"]}]}
+
+Now enter the rest by picking the town, its street and the second house:
+
+    ask 'LIST towns'; ask 'PICK 0'; ask 'PICK 0'; ask 'PICK 1'
+
+That leaves one address:
+
+    {"version":1,"field":"number","typed":{"town":"muenchen$","street":"marienplatz$","number":"8$"},
+     "picked":["m","1","8"],"next":"","completion":"","count":1,"list":"houses","size":1,"top":0,
+     "rows":[{"town":"München","street":"Marienplatz","number":"8","id":["m","1","8"]}]}
 
 If you run the server, you should know that:
 - An entry has no maximum age, and keeps its map in memory until the next `OPEN` or the end of its connection. So one display, with no token, can leave too little room to load a new map.
@@ -39,8 +49,9 @@ A request is one line of UTF-8, and its reply is one line of JSON. An error is `
 | `FIELD town`, `FIELD street`, `FIELD number` | Chooses the field to type in |
 | `TYPE c` | Types one character, which may be a space. The error is `not_offered` if no destination would be left |
 | `COMPLETE` | Types the forced completion, or is `nothing_to_complete` |
-| `BACK` | Undoes the latest `TYPE` or `COMPLETE`, restoring the field, the list and the position, or is `nothing_to_undo` |
+| `BACK` | Undoes the latest `TYPE`, `COMPLETE` or `PICK`, restoring the field, the kind of list, the position and what was picked, or is `nothing_to_undo` |
 | `LIST towns`, `LIST streets`, `LIST houses` | Chooses what the window lists, and moves it to the top. An entry begins with houses |
+| `PICK n` | Picks the row at position n of the whole list, whether or not it's in the window. The errors are `no_such_row` and `already_picked` |
 | `SCROLL n`, `GOTO n` | Moves the window by n rows, or to position n. It stops at the ends of the list |
 | `STATUS` | Replies with the latest map's `version` and its number of `towns` |
 
@@ -51,6 +62,12 @@ All but `STATUS` reply with a screen. A request that's refused changes nothing.
 - `list` says what's listed, `size` is the number of rows in that whole list, and `rows` shows them from position `top`, counting from 0.
 - A row has the names that fit what was typed. Its `id` is the town's id, the street's id and the house's main name.
 - Each town or street in which a destination remains has one row in its list, even if it has a namesake. The row has the `count` of those destinations, as in `{"town":"München","id":["m"],"count":2}` and `{"town":"München","street":"Marienplatz","id":["m","1"],"count":2}`.
+- `picked` is the `id` of the row that's picked, or `[]`.
+
+After a pick, only that row's destinations remain, and none of a namesake's. A later pick can narrow it.
+- Picking a street also picks its town, and picking a house picks all three. What was typed in the other fields still applies.
+- Each picked field is typed to its end, with a spelling of the name that the row showed. That's the plain one, with umlauts dropped and no word abbreviated or written out, if it begins with what was typed. Otherwise it's the first in code point order that does.
+- Picking a town moves to the street field and the top of the list of streets. Any other pick moves to the number field and the top of the list of houses.
 
 A name is found by its start, with or without abbreviations (Abbey Rd, Saint Albans, Hauptstr.), and with an umlaut dropped or written out (Koln, Koeln).
 - The words Platz and Pl. stand for each other anywhere in a town's or a street's name. Marienpl. is also found as Marienplatz, but not the other way around, so that Karlsplatz completes in one go.

@@ -12,6 +12,7 @@ pub type Rows = Int where 1 <= it <= 100
 pub type Key =
   | type_character(Char)
   | complete
+  | pick(Int)
   | back
   | focus(Field)
   | list(listing.Kind)
@@ -19,7 +20,12 @@ pub type Key =
   | scroll_to(Int)
 
 // Why a key did nothing.
-pub type Refusal = not_offered | nothing_to_complete | nothing_to_undo
+pub type Refusal =
+  | not_offered
+  | nothing_to_complete
+  | nothing_to_undo
+  | no_such_row
+  | already_picked
 
 // All that a backspace restores. `top` is the position in the list of the window's first row.
 pub data View {
@@ -45,7 +51,8 @@ spec fn View.is_scrolled(self, before: View, top: Int, rows: Int) -> Bool {
   identical(self, View { ..before, top: @top }) and @top == max(min(top, @size() - rows), 0)
 }
 
-// `earlier` has a view for each time that letters were typed, so the map's names limit its size.
+// `earlier` has a view for each time that letters were typed and for up to three picks, so the
+// map's names limit its size.
 pub type Entry {
   pub readonly atlas: Frozen<Atlas>,
   pub readonly rows: Rows,
@@ -141,14 +148,14 @@ pub fn Entry.press(edit self, key: Key) {
     identical(matches(@atlas.value, @view.query), matches(@atlas.value, old @view.query))
   }
 
-  // Typing remembers the view, only a backspace forgets it, and that brings it back exactly.
+  // A step remembers the view, only a backspace forgets it, and that brings it back exactly.
   claim if key is :back {
     if old @earlier.size > 0 { succeeds } else { fails :nothing_to_undo }
   }
 
   claim if succeeds {
     match key {
-      :type_character(_) | :complete => identical(@earlier, old @earlier + [old @view])
+      :type_character(_) | :complete | :pick(_) => identical(@earlier, old @earlier + [old @view])
       :back => identical(@earlier + [@view], old @earlier)
       :focus(_) | :list(_) | :scroll_by(_) | :scroll_to(_) =>
         identical(@earlier, old @earlier) and @view.query == old @view.query
@@ -159,6 +166,7 @@ pub fn Entry.press(edit self, key: Key) {
   claim match key {
     :type_character(_) | :complete =>
       fails or (@view.field == old @view.field and @view.list == old @view.list and @view.top == 0)
+    :pick(_) => fails or @view.top == 0
     :back => true
     :focus(field) => succeeds
       and @view.field == field
@@ -175,6 +183,7 @@ pub fn Entry.press(edit self, key: Key) {
       if @view.choices.completion.is_empty() { fail Refusal.nothing_to_complete }
       @type_letters(copy @view.choices.completion)
     }
+    :pick(position) => @pick(position)
     :back => @view = @earlier.pop() else fail Refusal.nothing_to_undo
     :focus(field) => {
       @view = View { ..@view, field, choices: choices.find(@atlas.value, @view.query, field) }
@@ -213,4 +222,25 @@ fn Entry.type_letters(edit self, typed: [Char]) {
 
   @earlier.push(@view)
   @view = View { ..@view, query, counts, choices: choices.find(@atlas.value, query, field), top: 0 }
+}
+
+fn Entry.pick(edit self, position: Int) {
+  if position < 0 or position >= @view.size() { fail Refusal.no_such_row }
+  rows = listing.window(@atlas.value, @view.query, @view.list, position, 1)
+  item = rows[0].item
+  query = item.picked(@view.query)
+  if query.picked.size <= @view.query.picked.size { fail Refusal.already_picked }
+
+  field: Field = if item is :town(_) { :street } else { :number }
+  list: listing.Kind = if item is :town(_) { :streets } else { :houses }
+  counts = search.count(@atlas.value, query)
+  @earlier.push(@view)
+  @view = View {
+    query,
+    field,
+    counts,
+    choices: choices.find(@atlas.value, query, field),
+    list,
+    top: 0,
+  }
 }

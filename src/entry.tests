@@ -1,4 +1,6 @@
-import ./plain_search { remaining, small_atlas, SmallMap, useful_letters, whole_list, with_letters }
+import ./plain_search {
+  remaining, small_atlas, SmallMap, useful_letters, whole_list, with_letters, with_pick,
+}
 import ./sample_maps { atlas_of, street, town }
 
 fn new_entry() -> Entry {
@@ -94,7 +96,30 @@ test "on an empty map nothing is offered" {
   expect entry.view.choices.next.is_empty() and entry.window().is_empty()
 }
 
-type Move = turn_and_press(u8) | complete | back | focus(Field) | list(listing.Kind) | scroll(i8)
+test "a pick that types nothing still tells two houses apart, and is a step" {
+  atlas = atlas_of([town("1", "A"), street("1", "1", "B", ["1", "2|1"])])
+  var entry = Entry(Frozen.of(atlas), 3)
+  for (field, text) in [(Field.town, "a$"), (Field.street, "b$"), (Field.number, "1$")] {
+    entry.press(:focus(field))
+    entry.type_text(text)
+  }
+
+  before = copy entry
+  entry.press(:pick(1))
+  expect entry.view.query == Query { ..before.view.query, picked: ["1", "1", "2"] }
+  expect before.view.counts.houses == 2 and entry.view.counts.houses == 1
+  entry.press(:back)
+  expect entry == before
+}
+
+type Move =
+  | turn_and_press(u8)
+  | complete
+  | pick(u8)
+  | back
+  | focus(Field)
+  | list(listing.Kind)
+  | scroll(i8)
 
 data Position {
   query: Query = Query {},
@@ -122,6 +147,26 @@ test "any run of keys shows what a plain model does" (towns: SmallMap, moves: Li
         past.push(now)
         while useful_letters(atlas, now.query, now.field) is [only] {
           now = Position { ..now, query: with_letters(now.query, now.field, [only]), top: 0 }
+        }
+      }
+      :pick(turn) => {
+        rows = whole_list(atlas, now.query, now.list)
+        expect entry.press(:pick(rows.size)) fails :no_such_row
+        if rows.is_empty() { continue }
+        position = turn % rows.size
+        query = with_pick(now.query, rows[position].item)
+        if now.query.picked.starts_with(query.picked) {
+          expect entry.press(:pick(position)) fails :already_picked
+          continue
+        }
+
+        entry.press(:pick(position))
+        expect entry.view.counts.houses == rows[position].count
+        past.push(now)
+        now = if now.list is :towns {
+          Position { query, field: :street, list: :streets }
+        } else {
+          Position { query, field: :number, list: :houses }
         }
       }
       :back => {

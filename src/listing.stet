@@ -113,3 +113,26 @@ fn street_window(atlas: Atlas, query: Query, top: Size, rows: Size) -> List<List
 
   found
 }
+
+// ## Picking
+
+// Returns the query with this item picked, and each of the item's fields typed to its end.
+pub fn Item.picked(self, query: Query) -> Query {
+  proved require @fits(query)
+
+  match self {
+    :town(town) => Query { ..query, town: town.label.spelling_for(query.town), picked: @id() }
+    :street(town, street) => Query {
+      ..query,
+      town: town.label.spelling_for(query.town),
+      street: street.label.spelling_for(query.street),
+      picked: @id(),
+    }
+    :house(Destination { town, street, house }) => Query {
+      town: town.label.spelling_for(query.town),
+      street: street.label.spelling_for(query.street),
+      number: house.spelling_for(query.number),
+      picked: @id(),
+    }
+  }
+}

@@ -7,7 +7,7 @@ import server/scenarios {
 }
 import ./atlas { Id }
 import ./label { Name, Names }
-import ./screen { Screen }
+import ./screen { Screen, Typed }
 import ./update as changes { StreetData, TownData }
 
 with scenarios
@@ -101,8 +101,8 @@ test "an address is entered from its number to its town, by alternate names" {
     expect screen_after("display", ["OPEN 2", "FIELD number"]).next == "123s"
     expect screen_after("display", ["TYPE s", "FIELD town"]).next == "jy"
     expect send("display", "TYPE J")
-      == `{"version":1,"field":"town","typed":{"town":"j","street":"","number":"s"},"next":"o",`
-        + `"completion":"orvik$","count":1,"list":"houses","size":1,"top":0,`
+      == `{"version":1,"field":"town","typed":{"town":"j","street":"","number":"s"},"picked":[],`
+        + `"next":"o","completion":"orvik$","count":1,"list":"houses","size":1,"top":0,`
         + `"rows":[{"town":"Jórvík","street":"Shambles","number":"Shrine","id":["york","1","35"]}]}`
     expect screen_after("display", ["COMPLETE"]).typed.town == "jorvik$"
   })
@@ -247,7 +247,7 @@ fn press_and_type(lines: [Str], text: Str) -> Screen {
 test "the window lists and scrolls by towns or by streets, each with its count" {
   with_namesakes(() => {
     first = press(["SCROLL 0"])
-    expect first.list == :houses and first.size == 11
+    expect first.list == :houses and first.size == 11 and first.picked == []
 
     towns = press(["LIST towns"])
     expect towns.list == :towns and towns.size == 3 and towns.count == 11
@@ -266,6 +266,109 @@ test "the window lists and scrolls by towns or by streets, each with its count" 
     expect press(["LIST streets"]) == streets
     expect press(["LIST houses"]) == first
     expect send("display", "BACK") == `{"error":"nothing_to_undo"}`
+  })
+}
+
+test "picking a town types the name that its row showed, and goes on to its streets" {
+  (typed, whole, name) = each(
+    ("mu", "munchen$", "München"),
+    ("mue", "muenchen$", "München"),
+    ("muni", "munich$", "Munich"),
+  )
+  with_namesakes(() => {
+    expect press_and_type(["LIST towns"], typed).rows.map(row => row.town) == [name]
+    shown = press(["PICK 0"])
+    expect shown.typed.town == whole and shown.picked == ["m"]
+    expect shown.field == :street and shown.list == :streets
+    expect shown.size == 2 and shown.count == 5 and shown.next == "hm"
+    expect shown.rows.map(row => row.town) == [name, name]
+  })
+}
+
+test "a pick leaves out a namesake, and undoing it brings back the list and the position" {
+  with_namesakes(() => {
+    before = press(["LIST towns", "SCROLL 1"])
+    shown = press(["PICK 2"])
+    expect shown.picked == ["n2"] and shown.count == 3 and shown.completion == "bergweg$"
+    expect send("display", "TYPE h") == `{"error":"not_offered"}`
+    expect press(["LIST houses", "BACK"]) == before
+  })
+}
+
+test "a town, a street and a house are picked in turn, and each pick is one step" {
+  with_namesakes(() => {
+    before = press(["LIST towns"])
+    street = press(["PICK 2", "COMPLETE", "PICK 1"])
+    expect street.picked == ["n2", "2"] and street.next == "57"
+    expect street.field == :number and street.list == :houses
+
+    house = press(["PICK 0"])
+    expect house.picked == ["n2", "2", "5"] and house.typed.number == "5$"
+    expect house.count == 1 and house.next == ""
+    expect send("display", "PICK 0") == `{"error":"already_picked"}`
+    for list in ["streets", "towns"] {
+      _ = press(["LIST {list}"])
+      expect send("display", "PICK 0") == `{"error":"already_picked"}`
+    }
+
+    expect press(["BACK", "BACK", "BACK", "BACK"]) == before
+    expect send("display", "BACK") == `{"error":"nothing_to_undo"}`
+  })
+}
+
+test "a number that was typed still applies once a street is picked" {
+  with_namesakes(() => {
+    streets = press(["FIELD number", "TYPE 1", "LIST streets"])
+    expect streets.count == 4 and streets.size == 3
+    expect streets.rows.map(row => row.street) == ["Hauptstraße", "Marienplatz"]
+    expect streets.rows.map(row => row.count) == [2, 1]
+
+    shown = press(["PICK 0"])
+    expect shown.typed == Typed { town: "munchen$", street: "hauptstrasse$", number: "1" }
+    expect shown.count == 2 and shown.next == "$2"
+  })
+}
+
+test "a picked street is spelled as it's written, unless it was typed another way" {
+  (typed, whole) = each(("haupt", "hauptstr$"), ("hauptstra", "hauptstrasse$"))
+  with_namesakes(() => {
+    _ = press_and_type(["FIELD street"], typed)
+    shown = press(["LIST streets", "PICK 1"])
+    expect shown.picked == ["n1", "1"] and shown.typed.street == whole
+  })
+}
+
+test "picking a house types all three fields" {
+  with_namesakes(() => {
+    shown = press(["FIELD number", "TYPE r", "PICK 0"])
+    expect shown.picked == ["m", "2", "8"]
+    expect shown.typed == Typed { town: "munchen$", street: "marienplatz$", number: "rathaus$" }
+  })
+}
+
+test "a list or a pick that's refused changes nothing, and keeps the connection" {
+  with_namesakes(() => {
+    before = press(["LIST towns"])
+    for line in ["PICK 3", "PICK -1"] { expect send("display", line) == `{"error":"no_such_row"}` }
+    for line in ["PICK", "PICK x", "LIST", "LIST town"] {
+      expect send("display", line) == `{"error":"bad_argument"}`
+    }
+
+    expect press(["SCROLL 0"]) == before
+    for line in ["LIST towns", "PICK 0"] { expect send("other", line) == `{"error":"no_entry"}` }
+  })
+}
+
+test "a town that an update drops can still be picked in an entry that had begun" {
+  with_namesakes(() => {
+    _ = press(["LIST towns"])
+    expect update("supplier", ["DROP_TOWN n1"]) == `{"version":2}`
+    shown = press(["PICK 1"])
+    expect shown.picked == ["n1"] and shown.count == 3 and shown.next == "ah" and shown.version == 1
+
+    fresh = press(["OPEN 2", "LIST towns"])
+    expect fresh.size == 2 and fresh.count == 8 and fresh.picked == []
+    expect press(["PICK 1"]).picked == ["n2"]
   })
 }
 

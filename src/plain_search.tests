@@ -1,9 +1,11 @@
 // A slow, plain search to compare the real one with, and small maps whose names overlap a lot.
 import ./atlas { Atlas }
-import ./label { Label }
+import ./label { Label, Names }
+import ./letters { fold_name }
 import ./listing { Item, Kind, Listed }
 import ./sample_maps { atlas_of, street, town }
 import ./search { Destination, Field, Query }
+import ./spellings
 import ./update { Change }
 
 pub type Place = Int where 0 <= it < 12
@@ -87,6 +89,40 @@ pub fn with_letters(query: Query, field: Field, letters: [Char]) -> Query {
   }
 
   longer
+}
+
+pub fn with_pick(query: Query, item: Item) -> Query {
+  match item {
+    :town(place) => Query {
+      ..query,
+      town: typed_out(place.label.names, query.town, spellings.of_place),
+      picked: [place.id],
+    }
+    :street(place, road) => Query {
+      ..with_pick(query, :town(place)),
+      street: typed_out(road.label.names, query.street, spellings.of_place),
+      picked: [place.id, road.id],
+    }
+    :house(Destination { town: place, street: road, house }) => Query {
+      ..with_pick(query, :street(place, road)),
+      number: typed_out(house.names, query.number, spellings.of_house),
+      picked: [place.id, road.id, house.names[0]],
+    }
+  }
+}
+
+// This spells each name afresh, so it doesn't rely on what a label keeps.
+fn typed_out(names: Names, typed: [Char], spellings_of: fn(Str) -> List<Text>) -> List<Char> {
+  for name in names {
+    fitting = spellings_of(name)
+      .map(text => "{text}$".char_list())
+      .filter(whole => whole.starts_with(typed))
+    plain = "{fold_name(name)}$".char_list()
+    if fitting.has(plain) { return plain }
+    if fitting.size > 0 { return fitting.sorted()[0] }
+  }
+
+  panic("a listed item has a name that fits")
 }
 
 pub fn useful_letters(atlas: Atlas, query: Query, field: Field) -> List<Char> {

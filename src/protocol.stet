@@ -35,9 +35,10 @@ fn parse_key(command: Str, argument: Str?) -> Key {
     ("BACK", none) => :back
     ("FIELD", some(name)) => :focus(Field.from_name(name) else fail Rejection.bad_argument)
     ("LIST", some(name)) => :list(listing.Kind.from_name(name) else fail Rejection.bad_argument)
+    ("PICK", some(position)) => :pick(parse_int(position))
     ("SCROLL", some(rows)) => :scroll_by(parse_int(rows))
     ("GOTO", some(position)) => :scroll_to(parse_int(position))
-    ("TYPE" | "COMPLETE" | "BACK" | "FIELD" | "LIST" | "SCROLL" | "GOTO", _) =>
+    ("TYPE" | "COMPLETE" | "BACK" | "FIELD" | "LIST" | "PICK" | "SCROLL" | "GOTO", _) =>
       fail Rejection.bad_argument
     else => fail Rejection.unknown_command
   }

@@ -17,6 +17,9 @@ test "a malformed lookup is refused" {
     "FIELD country",
     "LIST",
     "LIST town",
+    "PICK",
+    "PICK x",
+    "PICK 99999999999999999999",
     "GOTO top",
     "SCROLL 99999999999999999999",
   ] {

@@ -9,6 +9,7 @@ pub data Screen is Json {
   version: Int,
   field: Field,
   typed: Typed,
+  picked: List<Text>,
   next: Text,
   completion: Text,
   count: Int,
@@ -48,6 +49,7 @@ pub spec fn Screen.shows(self, entry: Entry) -> Bool {
     and has_letters(@typed.town, query.town)
     and has_letters(@typed.street, query.street)
     and has_letters(@typed.number, query.number)
+    and @picked == query.picked
     and has_letters(@next, choices.next)
     and has_letters(@completion, choices.completion)
     and @count == matches(entry.atlas.value, query).size
@@ -106,6 +108,7 @@ fn of(entry: Entry) -> Screen {
       street: text_of(view.query.street),
       number: text_of(view.query.number),
     },
+    picked: view.query.picked,
     next: text_of(view.choices.next),
     completion: text_of(view.choices.completion),
     count: view.counts.houses,
