@@ -53,13 +53,13 @@ pub fn Query.fits_town(self, town: Town) -> Bool {
   (@picked.size < 1 or @picked[0] == town.id) and town.label.fits(@town)
 }
 
-pub fn Query.fits_street(self, street: Street) -> Bool {
+pub inline fn Query.fits_street(self, street: Street) -> Bool {
   claim result == (@admits(:street, street.id) and street.label.begins_with(@street))
 
   (@picked.size < 2 or @picked[1] == street.id) and street.label.fits(@street)
 }
 
-pub fn Query.fits_house(self, house: Label) -> Bool {
+pub inline fn Query.fits_house(self, house: Label) -> Bool {
   claim result == (@admits(:number, house.names[0]) and house.begins_with(@number))
 
   @admits_house(house) and house.fits(@number)
@@ -183,7 +183,7 @@ pub fn count_in_town(town: Frozen<Town>, query: Query) -> Counts {
   Counts { towns: min(houses, 1), streets, houses }
 }
 
-pub fn count_in_street(street: Street, query: Query) -> Int {
+pub inline fn count_in_street(street: Street, query: Query) -> Int {
   claim result
     == if query.admits(:street, street.id) and street.label.begins_with(query.street) {
       street.houses.count(
@@ -193,8 +193,15 @@ pub fn count_in_street(street: Street, query: Query) -> Int {
       0
     }
 
+  takes_any_house = query.number.is_empty() and query.picked.size < 3
+
+  // This test is the same for every street, which makes OPEN and scrolling a short loop.
+  if query.street.is_empty() and takes_any_house and query.picked.size < 2 {
+    return street.houses.size
+  }
+
   if not query.fits_street(street) { return 0 }
-  if query.number.is_empty() and query.picked.size < 3 { return street.houses.size }
+  if takes_any_house { return street.houses.size }
   street.houses.count(house => query.fits_house(house.value))
 }
 

@@ -4,6 +4,7 @@ that it allows. It checks the answers, and prints the times."""
 import random
 import shutil
 import time
+from collections import Counter
 from concurrent.futures import ThreadPoolExecutor
 
 from harness import Client, line_of, start_server, stop_server, update
@@ -82,6 +83,25 @@ def check_whole_map(streets):
     report(f"keys that search all {total:,} destinations", display.times)
 
 
+def check_lists(streets):
+    """Picks the last row of each list, with a house number typed so that every house is searched."""
+    display = Client()
+    found = [(str(town), str(i), "49") for i, (town, *_, size) in enumerate(streets) if size == 49]
+    for parts, kind in enumerate(["towns", "streets", "houses"], 1):
+        counts = Counter(destination[:parts] for destination in found)
+        for line in ["OPEN 100", f"LIST {kind}", "FIELD number", "TYPE 4", "TYPE 9"]:
+            display.send(line)
+        before = display.send(f"GOTO {len(counts)}")
+        assert before["size"] == len(counts) and before["top"] == len(counts) - 100
+        assert all(row.get("count", 1) == counts[tuple(row["id"])] for row in before["rows"])
+
+        last = before["rows"][-1]["id"]
+        after = display.send(f"PICK {len(counts) - 1}")
+        assert after["picked"] == last and after["count"] == counts[tuple(last)]
+        assert display.send("BACK") == before
+    report("lists and picks that search all destinations", display.times)
+
+
 def check_entry_during_update(lines):
     display = Client()
     before = [display.send(line) for line in ["OPEN 10", "TYPE a", "TYPE l"]][-1]
@@ -109,6 +129,12 @@ def check_limits():
     for line in ["OPEN 100", "TYPE 6", "TYPE 3", "COMPLETE", "GOTO 100000"]:
         screen = display.send(line)
     assert screen["rows"][-1]["town"] == names[63] and screen["rows"][-1]["number"] == "99999"
+    assert display.send("LIST towns")["rows"] == [{"town": names[63], "id": ["big"], "count": 100_000}]
+    for line in ["PICK 0", "PICK 0", "PICK 99999"]:
+        screen = display.send(line)
+    assert screen["picked"] == ["big", "1", "99999"] and screen["count"] == 1
+    assert screen["typed"]["town"] == names[63].lower() + "$"
+    report("keys on the largest street, with the most spellings", display.times)
     assert "version" in update(["DROP_TOWN big"])
 
 
@@ -133,6 +159,7 @@ def main():
             assert update(batch) == {"version": version}
         print(f"loading the map in {len(updates)} updates: {time.monotonic() - began:.1f} s")
         check_whole_map(streets)
+        check_lists(streets)
         with ThreadPoolExecutor(4) as pool:
             runs = pool.map(lambda seed: enter_address(streets, seed), range(12))
             report("keys from four displays at once", [each for run in runs for each in run])
