@@ -181,7 +181,7 @@ fn Endings.add_street(edit self, street: Street, query: Query, field: Field) {
 }
 
 fn has_destination(street: Street, query: Query) -> Bool {
-  claim result == street_reaches(street, query.street, query.number)
+  claim result == street_reaches(street, query, query.street, query.number)
 
   query.fits_street(street) and street.houses.any(house => query.fits_house(house.value))
 }

@@ -1,4 +1,6 @@
 // The three lists that the window can show: the towns, the streets or the houses that remain.
+part proofs/listing
+
 import ./atlas { Atlas, Street, Town }
 import ./search { Counts, Destination, matches, part_of, Query }
 
@@ -71,7 +73,9 @@ pub spec fn are_rows_for(found: [Listed], list: [Item], query: Query) -> Bool {
 // Returns up to `rows` rows of the list, after skipping the first `top` of them.
 pub fn window(atlas: Atlas, query: Query, kind: Kind, top: Size, rows: Size) -> List<Listed> {
   claim are_rows_for(result, part_of(items(atlas, query, kind), top, rows), query)
+  claim every row in result { row.item.fits(query) }
 
+  proof items_fit(atlas, query, kind)
   match kind {
     :towns => town_window(atlas, query, top, rows)
     :streets => street_window(atlas, query, top, rows)
@@ -84,7 +88,18 @@ fn town_window(atlas: Atlas, query: Query, top: Size, rows: Size) -> List<Listed
   claim are_rows_for(result, part_of(items(atlas, query, :towns), top, rows), query)
 
   var found = List<Listed>(), passed = 0
-  for town in atlas.towns {
+  for t, town in atlas.towns {
+    invariant every row in found { row.count == row.item.destinations(query).size }
+    invariant is_window(
+      found,
+      passed,
+      atlas.towns[..t]
+        .filter(each => search.matches_in_town(each, query).size > 0)
+        .map(each => Item.town(each)),
+      top,
+      rows,
+    )
+
     if found.size == rows { continue }
     count = search.count_in_town(town, query).houses
     if count == 0 { continue }
@@ -99,10 +114,32 @@ fn street_window(atlas: Atlas, query: Query, top: Size, rows: Size) -> List<List
   claim are_rows_for(result, part_of(items(atlas, query, :streets), top, rows), query)
 
   var found = List<Listed>(), passed = 0
-  for town in atlas.towns {
+  for t, town in atlas.towns {
+    invariant every row in found { row.count == row.item.destinations(query).size }
+    invariant is_window(
+      found,
+      passed,
+      atlas.towns[..t].flat_map(each => street_items(each, query)),
+      top,
+      rows,
+    )
+
+    spec before = atlas.towns[..t].flat_map(each => street_items(each, query))
     if found.size == rows or not query.fits_town(town.value) { continue }
     if not query.number.is_empty() { town.prefetch_houses() }
-    for street in town.streets {
+    for s, street in town.streets {
+      invariant every row in found { row.count == row.item.destinations(query).size }
+      invariant is_window(
+        found,
+        passed,
+        before
+          + town.streets[..s]
+            .filter(each => search.matches_in_street(town, each, query).size > 0)
+            .map(each => Item.street(town, each)),
+        top,
+        rows,
+      )
+
       if found.size == rows { continue }
       count = search.count_in_street(street.value, query)
       if count == 0 { continue }

@@ -100,6 +100,7 @@ fn of(entry: Entry) -> Screen {
   claim result.shows(entry)
 
   view = entry.view
+  proof listing.size_is_right(entry.atlas.value, view.query, view.list, view.counts)
   Screen {
     version: entry.atlas.version,
     field: view.field,

@@ -247,7 +247,7 @@ pub fn window(atlas: Atlas, query: Query, top: Size, rows: Size) -> List<Destina
 }
 
 fn list_street(town: Frozen<Town>, street: Frozen<Street>, query: Query) -> List<Destination> {
-  claim if street.label.begins_with(query.street) {
+  claim if query.admits(:street, street.id) and street.label.begins_with(query.street) {
     identical(result, matches_in_street(town, street, query))
   }
 

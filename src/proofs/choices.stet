@@ -8,29 +8,33 @@ spec fn Endings.allows(self, letters: [Char]) -> Bool {
   if @common is some(common) { letters.is_prefix_of(common) } else { true }
 }
 
-spec fn street_reaches(street: Street, name: [Char], number: [Char]) -> Bool {
-  street.label.begins_with(name) and any house in street.houses { house.begins_with(number) }
+// In these two, `name` and `number` stand in for what the query has typed.
+spec fn street_reaches(street: Street, query: Query, name: [Char], number: [Char]) -> Bool {
+  query.admits(:street, street.id)
+    and street.label.begins_with(name)
+    and any house in street.houses {
+      query.admits(:number, house.names[0]) and house.begins_with(number)
+    }
 }
 
-spec fn town_reaches(town: Town, name: [Char], street: [Char], number: [Char]) -> Bool {
-  town.label.begins_with(name)
-    and any each in town.streets { street_reaches(each.value, street, number) }
+spec fn town_reaches(town: Town, query: Query, name: [Char]) -> Bool {
+  query.admits(:town, town.id) and town.label.begins_with(name) and any each in town.streets {
+    street_reaches(each.value, query, query.street, query.number)
+  }
 }
 
 spec fn street_leads_on(street: Street, query: Query, field: Field, letters: [Char]) -> Bool {
   if field is :street {
-    street_reaches(street, query.street + letters, query.number)
+    street_reaches(street, query, query.street + letters, query.number)
   } else {
-    street_reaches(street, query.street, query.number + letters)
+    street_reaches(street, query, query.street, query.number + letters)
   }
 }
 
 spec fn town_leads_on(town: Town, query: Query, field: Field, letters: [Char]) -> Bool {
-  if field is :town {
-    return town_reaches(town, query.town + letters, query.street, query.number)
-  }
-
-  town.label.begins_with(query.town)
+  if field is :town { return town_reaches(town, query, query.town + letters) }
+  query.admits(:town, town.id)
+    and town.label.begins_with(query.town)
     and any street in town.streets { street_leads_on(street.value, query, field, letters) }
 }
 
@@ -41,13 +45,15 @@ spec fn label_is_kept(label: Label, typed: [Char], letters: [Char]) -> Bool {
 }
 
 spec fn street_is_kept(street: Street, query: Query, field: Field, letters: [Char]) -> Bool {
-  if not street_reaches(street, query.street, query.number) { return true }
+  if not street_reaches(street, query, query.street, query.number) { return true }
   if field is :street { return label_is_kept(street.label, query.street, letters) }
-  every house in street.houses { label_is_kept(house.value, query.number, letters) }
+  every house in street.houses {
+    if query.admits(:number, house.names[0]) { label_is_kept(house.value, query.number, letters) }
+  }
 }
 
 spec fn town_is_kept(town: Town, query: Query, field: Field, letters: [Char]) -> Bool {
-  if not town_reaches(town, query.town, query.street, query.number) { return true }
+  if not town_reaches(town, query, query.town) { return true }
   if field is :town { return label_is_kept(town.label.value, query.town, letters) }
   every street in town.streets { street_is_kept(street.value, query, field, letters) }
 }
@@ -93,12 +99,12 @@ proof fn street_is_same(
     search.matches_in_street(town, street, query),
   )
 
-  if street_reaches(street.value, query.street, query.number) {
+  if street_reaches(street.value, query, query.street, query.number) {
     // Without this lemma, the proof takes a long search.
     filter_same(
       street.houses,
-      house => house.begins_with(longer.number),
-      house => house.begins_with(query.number),
+      house => longer.admits(:number, house.names[0]) and house.begins_with(longer.number),
+      house => query.admits(:number, house.names[0]) and house.begins_with(query.number),
     )
   }
 }
@@ -113,7 +119,7 @@ proof fn town_is_same(
   require longer.extends(query, field, letters), town_is_kept(town.value, query, field, letters)
   claim identical(search.matches_in_town(town, longer), search.matches_in_town(town, query))
 
-  if town_reaches(town.value, query.town, query.street, query.number) {
+  if town_reaches(town.value, query, query.town) {
     prove every street in town.streets {
       identical(
         search.matches_in_street(town, street, longer),
@@ -149,18 +155,20 @@ spec fn town_has_whole(town: Town, query: Query, field: Field, whole: [Char]) ->
   } else {
     town.label.begins_with(query.town)
   })
+    and query.admits(:town, town.id)
     and any street in town.streets {
       (if field is :street {
         is_spelled(street.label, whole)
       } else {
         street.label.begins_with(query.street)
       })
+        and query.admits(:street, street.id)
         and any house in street.houses {
-          if field is :number {
+          (if field is :number {
             is_spelled(house.value, whole)
           } else {
             house.begins_with(query.number)
-          }
+          }) and query.admits(:number, house.names[0])
         }
     }
 }
@@ -187,7 +195,9 @@ proof fn town_leads_to_a_whole(town: Town, query: Query, field: Field, letters: 
       is some(street) {
     if field is :street {
       begins_a_whole(street.label, typed)
-    } else if street.houses.first_where(each => each.begins_with(typed)) is some(house) {
+    } else if street.houses.first_where(
+      each => query.admits(:number, each.names[0]) and each.begins_with(typed)
+    ) is some(house) {
       begins_a_whole(house.value, typed)
     }
   }

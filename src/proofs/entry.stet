@@ -69,6 +69,7 @@ spec fn is_on_the_way(query: Query, address: Query) -> Bool {
   query.town.is_prefix_of(address.town)
     and query.street.is_prefix_of(address.street)
     and query.number.is_prefix_of(address.number)
+    and query.picked.is_empty()
 }
 
 proof fn remains_on_the_way(atlas: Atlas, query: Query, destination: Destination, address: Query) {

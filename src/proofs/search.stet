@@ -16,6 +16,8 @@ spec fn Destination.fits_in_street(
     and street.houses.has(@house)
     and street.label.begins_with(query.street)
     and @house.begins_with(query.number)
+    and query.admits(:street, street.id)
+    and query.admits(:number, @house.names[0])
 }
 
 proof fn town_matches_fit(town: Frozen<Town>, query: Query, destination: Destination) {
