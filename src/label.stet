@@ -173,14 +173,18 @@ pub fn Label.name_for(self, typed: [Char]) -> Str {
   @names[@first_fit(typed).name]
 }
 
+// True if `whole` goes on from what was typed to the end of a spelling of the name that's shown.
+pub spec fn Label.is_typed_out_as(self, whole: [Char], typed: [Char]) -> Bool {
+  typed.is_prefix_of(whole) and any spelling in @spellings {
+    spelling.letters == whole and @is_shown_as(@names[spelling.name], typed)
+  }
+}
+
 // Returns the whole spelling that a pick types, of the name that's shown. It's the plain one if
 // that begins with what was typed, and otherwise the first in code point order that does.
 pub fn Label.spelling_for(self, typed: [Char]) -> Letters {
   proved require @begins_with(typed)
-  claim typed.is_prefix_of(result)
-  claim any spelling in @spellings {
-    spelling.letters == result and @is_shown_as(@names[spelling.name], typed)
-  }
+  claim @is_typed_out_as(result, typed)
 
   // A name's first spelling needn't be its plain one, since an earlier name may have that too.
   shown = @first_fit(typed)

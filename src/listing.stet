@@ -53,6 +53,21 @@ pub spec fn Item.destinations(self, query: Query) -> [Destination] {
   }
 }
 
+// Each remaining destination is counted in exactly one row, and no row is empty.
+pub proof fn each_is_counted_in_one_row(atlas: Atlas, query: Query, kind: Kind) {
+  spec counted = items(atlas, query, kind).flat_map(item => item.destinations(query))
+  claim identical(counted, matches(atlas, query))
+  claim counted.all_distinct(destination => destination.id())
+  claim every item in items(atlas, query, kind) { item.destinations(query).size > 0 }
+
+  search.each_is_listed_once(atlas, query)
+  match kind {
+    :towns => towns_cover_the_matches(atlas.towns, query)
+    :streets => streets_cover_the_matches(atlas.towns, query)
+    :houses => houses_cover_the_matches(matches(atlas, query), query)
+  }
+}
+
 pub spec fn Item.fits(self, query: Query) -> Bool {
   match self {
     :town(town) => town.label.begins_with(query.town)
@@ -153,9 +168,60 @@ fn street_window(atlas: Atlas, query: Query, top: Size, rows: Size) -> List<List
 
 // ## Picking
 
+// True if `after` has this item picked and its names typed out, and the other fields as before.
+pub spec fn Item.is_picked(self, before: Query, after: Query) -> Bool {
+  match self {
+    :town(town) => after.picked == [town.id]
+      and town.label.is_typed_out_as(after.town, before.town)
+      and after.street == before.street
+      and after.number == before.number
+    :street(town, street) => after.picked == [town.id, street.id]
+      and town.label.is_typed_out_as(after.town, before.town)
+      and street.label.is_typed_out_as(after.street, before.street)
+      and after.number == before.number
+    :house(Destination { town, street, house }) => after.picked
+        == [town.id, street.id, house.names[0]]
+      and town.label.is_typed_out_as(after.town, before.town)
+      and street.label.is_typed_out_as(after.street, before.street)
+      and house.is_typed_out_as(after.number, before.number)
+  }
+}
+
+// Picking a row leaves just the destinations that it counted.
+pub proof fn pick_leaves_what_was_counted(
+  atlas: Atlas,
+  before: Query,
+  kind: Kind,
+  item: Item,
+  after: Query,
+) {
+  require items(atlas, before, kind).has(item)
+  require item.is_picked(before, after), before.picked.size < after.picked.size
+  claim identical(matches(atlas, after), item.destinations(before))
+
+  item_is_on_the_map(atlas, before, kind, item)
+  match item {
+    :town(town) => {
+      only_town_is_left(atlas, after, town)
+      town_keeps_its_matches(town, before, after)
+    }
+    :street(town, street) => {
+      only_town_is_left(atlas, after, town)
+      only_street_is_left(town, after, street)
+      street_keeps_its_matches(town, street, before, after)
+    }
+    :house(destination) => {
+      only_town_is_left(atlas, after, destination.town)
+      only_street_is_left(destination.town, after, destination.street)
+      only_house_is_left(destination, after)
+    }
+  }
+}
+
 // Returns the query with this item picked, and each of the item's fields typed to its end.
 pub fn Item.picked(self, query: Query) -> Query {
   proved require @fits(query)
+  claim @is_picked(query, result)
 
   match self {
     :town(town) => Query { ..query, town: town.label.spelling_for(query.town), picked: @id() }
