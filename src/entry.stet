@@ -148,6 +148,17 @@ pub fn Entry.press(edit self, key: Key) {
     identical(matches(@atlas.value, @view.query), matches(@atlas.value, old @view.query))
   }
 
+  // Any row of the list can be picked, unless it already is, and that leaves what the row counted.
+  claim if key is :pick(position) {
+    match (old self).items().get(position) {
+      none => fails :no_such_row
+      some(item) if item.id().is_prefix_of(old @view.query.picked) => fails :already_picked
+      some(item) => succeeds
+        and item.is_picked(old @view.query, @view.query)
+        and identical(matches(@atlas.value, @view.query), item.destinations(old @view.query))
+    }
+  }
+
   // A step remembers the view, only a backspace forgets it, and that brings it back exactly.
   claim if key is :back {
     if old @earlier.size > 0 { succeeds } else { fails :nothing_to_undo }
@@ -166,7 +177,9 @@ pub fn Entry.press(edit self, key: Key) {
   claim match key {
     :type_character(_) | :complete =>
       fails or (@view.field == old @view.field and @view.list == old @view.list and @view.top == 0)
-    :pick(_) => fails or @view.top == 0
+    :pick(_) if old @view.list is :towns =>
+      fails or (@view.field is :street and @view.list is :streets and @view.top == 0)
+    :pick(_) => fails or (@view.field is :number and @view.list is :houses and @view.top == 0)
     :back => true
     :focus(field) => succeeds
       and @view.field == field
@@ -225,11 +238,14 @@ fn Entry.type_letters(edit self, typed: [Char]) {
 }
 
 fn Entry.pick(edit self, position: Int) {
+  proof listing.size_is_right(@atlas.value, @view.query, @view.list, @view.counts)
   if position < 0 or position >= @view.size() { fail Refusal.no_such_row }
   rows = listing.window(@atlas.value, @view.query, @view.list, position, 1)
   item = rows[0].item
+  proof listing.item_is_on_the_map(@atlas.value, @view.query, @view.list, item)
   query = item.picked(@view.query)
   if query.picked.size <= @view.query.picked.size { fail Refusal.already_picked }
+  proof listing.pick_leaves_what_was_counted(@atlas.value, @view.query, @view.list, item, query)
 
   field: Field = if item is :town(_) { :street } else { :number }
   list: listing.Kind = if item is :town(_) { :streets } else { :houses }

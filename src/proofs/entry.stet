@@ -2,14 +2,16 @@
 // be proved.
 part of entry
 
-// If a character is accepted, then however the driver scrolls or changes fields or lists
-// afterward, one backspace brings back the whole entry, which is all that a screen is made from.
-pub fn backspace_undoes_typing(before: Entry, character: Char, glances: [Key]) -> ProofOnly<Bool> {
+// If a character, a completion or a pick is accepted, then however the driver scrolls or changes
+// fields or lists afterward, one backspace brings back the whole entry, which is all that a screen
+// is made from.
+pub fn backspace_undoes_a_step(before: Entry, step: Key, glances: [Key]) -> ProofOnly<Bool> {
+  require step is :type_character(_) | :complete | :pick(_)
   require every key in glances { key is :focus(_) | :list(_) | :scroll_by(_) | :scroll_to(_) }
   claim succeeds and result
 
   var entry = copy before
-  entry.press(:type_character(character)) catch _ { return proof_only(identical(entry, before)) }
+  entry.press(step) catch _ { return proof_only(identical(entry, before)) }
   for key in glances { entry.press(key) }
 
   entry.press(:back)

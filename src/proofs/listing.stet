@@ -89,7 +89,7 @@ proof fn houses_cover_the_matches(list: [Destination], query: Query) {
 
 // ## Why a pick leaves what its row counted
 
-proof fn item_is_on_the_map(atlas: Atlas, query: Query, kind: Kind, item: Item) {
+pub proof fn item_is_on_the_map(atlas: Atlas, query: Query, kind: Kind, item: Item) {
   require items(atlas, query, kind).has(item)
   claim item.fits(query)
   claim match item {
