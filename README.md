@@ -37,7 +37,7 @@ If you run the server, you should know that:
 - An entry has no maximum age, and keeps its map in memory until the next `OPEN` or the end of its connection. So one display, with no token, can leave too little room to load a new map.
 - A map's Koeln isn't found as Köln, since oe isn't always an umlaut: Soest has none. The supplier can give an alternate name.
 - A town that's too large to drop in one update gets `update_too_large`, so drop its streets first. With the longest ids, 300,000 streets can go at once, and 600,000 can't.
-- Spellings are made at startup, so a build that finds more of them needs more memory for the same map.
+- Spellings are made at startup, so a build that finds more of them needs more memory for the same map. None is withheld to save room, so raise the limit.
 
 ## The protocol
 A request is one line of UTF-8, and its reply is one line of JSON. An error is `{"error":"word"}`, and src/rejection.stet explains the words that aren't below.
@@ -94,23 +94,26 @@ A name that would have more than 1,024 spellings is spelled as a house's is, wit
 
 A typed raised digit types a space and its digit in one step, leaving out the space at the start of a field or after another. So the later digits of a run have to be typed as plain ones: 12¹⁰ is `1`, `2`, `¹`, `0`.
 
-With five million destinations, a typical key takes 1 to 2 ms. The slowest take about 100 ms, when a house number comes before any town. That map needs about 700 MB while it's being updated, and loads in 2 s at startup.
+With five million destinations, a typical key takes 1 to 2 ms. The slowest take about 100 ms, when a house number comes before any town, whichever list is shown. A pick takes no longer. That map needs about 700 MB while it's being updated, and loads in 2 s at startup.
 
 ## What's proved
-A destination *remains* if its town, street and house each have a spelling that begins with what was typed. The proofs are about calls that finish, so they don't rule out a panic, or running out of memory.
+A destination *remains* if its town, street and house each have a spelling that begins with what was typed, and it's within any row that's picked. The proofs are about calls that finish, so they don't rule out a panic, or running out of memory.
 
 **Entering an address,** on any map and after any run of keys:
 - A character is offered exactly when typing it would leave a destination, and the entry always accepts one that's offered. Any other is typed as it folds, or refused if that leaves nothing.
-- Every destination can be typed to its end with offered characters alone, by any of its spellings, and with the fields in any order.
-- The list has every destination that remains and no other, and no id is in it twice.
+- In a new entry, every destination can be typed to its end with offered characters alone, by any of its spellings, and with the fields in any order.
+- The list of houses has every destination that remains and no other, and no id is in it twice.
+- Each of those is counted in exactly one row of each list, in the same order, and no row is empty.
+- `PICK` accepts just the positions that the list has, unless that row is already picked. It leaves just the destinations that the row counted, and the offered characters go by those.
+- A pick types each of its fields on to the end of a spelling of the name that was shown, and leaves the others alone. It moves to the top of the list and to the field that are given above.
 - There's a completion exactly when one character is offered, and it's all that is forced. `COMPLETE` then types it, which leaves the same destinations in the same order.
-- Typing moves the window to the top. `FIELD` chooses the field and keeps the position. `SCROLL` and `GOTO` go where they're asked, or to the nearest end of the list, and change nothing else.
-- After a character is typed, and any scrolling or change of field, one backspace restores the entry exactly.
+- Typing moves the window to the top. `FIELD` chooses the field and keeps the position. Both keep the kind of list and the pick. `LIST` chooses the list and moves to its top. `SCROLL` and `GOTO` go where they're asked, or to the nearest end of the list, and change nothing else.
+- After a character, a completion or a pick, and any scrolling or change of field or list, one backspace restores the entry exactly.
 - No key changes which map an entry is on, and a key that's refused changes nothing. A key that the entry would accept can still get `busy`.
 
 **The screen:**
-- The reply to `OPEN` or to an accepted key is one line of JSON with that entry's version, field, typed letters, next letters, completion, count, position and rows.
-- Each row has its destination's id, and for each field, a name that has a spelling which begins with what was typed.
+- The reply to `OPEN` or to an accepted key is one line of JSON with that entry's version, field, typed letters, pick, next letters, completion, count, kind of list, size, position and rows.
+- Each row has its town's, street's or house's id, and for each of its fields, a name that has a spelling which begins with what was typed. A town's or a street's row has the number of its destinations that remain.
 
 **The map:**
 - Each town, street and house has every spelling that's found for each of its names, and no other. Each spelling points at a name that it spells.
@@ -130,6 +133,7 @@ A destination *remains* if its town, street and house each have a spelling that 
 
 ### Only tested
 - Which spellings and which sort key a name gets, which names fold to no word and are refused, the limit of 1,024 spellings, and how a typed character folds.
+- Which of the shown name's spellings a pick types, when several begin with what was typed.
 - That a map from an earlier build loads. test/earlier_map has one.
 - Parsing requests, the words of errors, the replies to `STATUS` and to an update's lines, and whether a token is the right one.
 - That a connection hands each request to its entry, and keeps that entry until the next, so that updates leave it alone.
