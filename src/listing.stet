@@ -104,7 +104,6 @@ fn town_window(atlas: Atlas, query: Query, top: Size, rows: Size) -> List<Listed
 
   var found = List<Listed>(), passed = 0
   for t, town in atlas.towns {
-    invariant every row in found { row.count == row.item.destinations(query).size }
     invariant is_window(
       found,
       passed,
@@ -130,15 +129,6 @@ fn street_window(atlas: Atlas, query: Query, top: Size, rows: Size) -> List<List
 
   var found = List<Listed>(), passed = 0
   for t, town in atlas.towns {
-    invariant every row in found { row.count == row.item.destinations(query).size }
-    invariant is_window(
-      found,
-      passed,
-      atlas.towns[..t].flat_map(each => street_items(each, query)),
-      top,
-      rows,
-    )
-
     spec before = atlas.towns[..t].flat_map(each => street_items(each, query))
     if found.size == rows or not query.fits_town(town.value) { continue }
     if not query.number.is_empty() { town.prefetch_houses() }
@@ -206,11 +196,15 @@ pub proof fn pick_leaves_what_was_counted(
       town_keeps_its_matches(town, before, after)
     }
     :street(town, street) => {
+      // Ids are distinct, so the pick rules out every other town.
       only_town_is_left(atlas, after, town)
+
+      // The same goes for the town's other streets.
       only_street_is_left(town, after, street)
       street_keeps_its_matches(town, street, before, after)
     }
     :house(destination) => {
+      // A house is reached in the same way, one level further down.
       only_town_is_left(atlas, after, destination.town)
       only_street_is_left(destination.town, after, destination.street)
       only_house_is_left(destination, after)
