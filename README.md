@@ -94,7 +94,7 @@ A name that would have more than 1,024 spellings is spelled as a house's is, wit
 
 A typed raised digit types a space and its digit in one step, leaving out the space at the start of a field or after another. So the later digits of a run have to be typed as plain ones: 12¹⁰ is `1`, `2`, `¹`, `0`.
 
-With five million destinations, a typical key takes 1 to 2 ms. The slowest take about 100 ms, when a house number comes before any town, whichever list is shown. A pick takes no longer. That map needs about 700 MB while it's being updated, and loads in 2 s at startup.
+With five million destinations, a typical key takes 1 to 2 ms. The slowest take about 100 ms, when a house number comes before any town, whichever list is shown. A pick can take about as long. That map needs about 700 MB while it's being updated, and loads in 2 s at startup.
 
 ## What's proved
 A destination *remains* if its town, street and house each have a spelling that begins with what was typed, and it's within any row that's picked. The proofs are about calls that finish, so they don't rule out a panic, or running out of memory.
