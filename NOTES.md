@@ -1,7 +1,7 @@
 # Notes
 
 ## Open questions
-None.
+- Should a completion look for another spelling when the one that a pick would type loses a destination? With Marienpl. and Marienplatz left, the first has every spelling, but its "marienpl$" would lose the second, against rule 5. So the completion stops at "marienpl", though "marienplatz$" would keep both.
 
 ## Rules that must always hold
 1. Every character that I'm offered leads to at least one real destination.
@@ -18,10 +18,13 @@ None.
 12. Every remaining destination is counted in exactly one row of each list, and picking a row leaves just the destinations that it counted.
 13. If I pick a row and undo it, I get back exactly the screen that I had.
 14. After a pick, I'm offered just the characters that lead to a destination within it.
+15. When just one town, street or house is left in the field that I'm typing in, one completion ends its name, unless it's already ended.
+16. Whatever a completion types, I could have typed with offered characters, and got the same screen.
 
 ## Other rules
 - A destination is one house of one street of one town. A street that has no houses is never offered, so a map that wants it offered gives it a house such as "Centre".
 - A forced completion isn't typed for the driver. The screen reports it, and the display takes it with one command, which one backspace undoes.
+- A completion ends a name when only its spelling is left to choose, as README.md describes, but rule 5 comes first. If that spelling would lose a destination, the completion is just the characters that have to come next. No other spelling or later row is tried.
 - The program is sized for a few million destinations, all in memory.
 - Each list is in order of the main names of town, street and house, with numbers compared by value, whatever their script or leading zeros. It keeps that order when a row shows an alternate name.
 - Typing moves the window to the top of the list. Changing the field doesn't move it.
