@@ -3,7 +3,7 @@ import ./atlas { Atlas, Id }
 import ./label { Name, Names }
 import ./update { Change, Labeler, StreetData, TownData }
 
-fn names_in(text: Str) -> Names { Names(text.split('|').map(name => Name(name))) }
+pub fn names_in(text: Str) -> Names { Names(text.split('|').map(name => Name(name))) }
 
 pub fn town(id: Str, names: Str) -> Change {
   :put_town(TownData { id: Id(id), names: names_in(names) })
