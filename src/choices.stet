@@ -3,9 +3,11 @@ part proofs/choices
 
 import ./atlas { Atlas, Street, Town }
 import ./label { Label, Letters }
+import ./namesakes { Namesakes }
 import ./search { Field, matches, Query }
 
-// `next` has the letters that can come next, and `completion` has those that have to.
+// `next` has the letters that can come next, and `completion` has those that have to. If only a
+// name's spelling is left to choose, it has the rest of that name.
 pub data Choices { next: List<Char>, completion: List<Char> }
 
 pub spec fn Choices.are_right(self, atlas: Atlas, query: Query, field: Field) -> Bool {
@@ -77,7 +79,8 @@ pub spec fn leads_on(atlas: Atlas, query: Query, field: Field, letters: [Char]) 
 pub fn find(atlas: Atlas, query: Query, field: Field) -> Choices {
   claim result.are_right(atlas, query, field)
 
-  var endings = Endings {}
+  typed = query.typed(field)
+  var endings = Endings { namesakes: Namesakes(typed) }
   for at, town in atlas.towns {
     invariant every letter: Char {
       endings.firsts.has(letter)
@@ -96,7 +99,12 @@ pub fn find(atlas: Atlas, query: Query, field: Field) -> Choices {
   }
 
   spec seen = endings
-  choices = Choices { next: endings.firsts.keys().sorted(), completion: endings.common else [] }
+  completion = match endings.namesakes.whole_name() {
+    some(whole) => copy whole[typed.size..]
+    none => endings.common else []
+  }
+
+  choices = Choices { next: endings.firsts.keys().sorted(), completion }
   prove every letter: Char { choices.next.has(letter) == seen.firsts.has(letter) }
   prove every letter: Char {
     every longer: Query {
@@ -132,9 +140,10 @@ pub fn find(atlas: Atlas, query: Query, field: Field) -> Choices {
 
 // A summary of how the spellings that have been seen go on after what was typed: their first
 // letters, and the start that they all have in common, which is none until one has been seen.
-type Endings { firsts: Set<Char> = Set(), common: List<Char>? = none }
+type Endings { firsts: Set<Char> = Set(), common: List<Char>? = none, namesakes: Namesakes }
 
 fn Endings.add_town(edit self, town: Town, query: Query, field: Field) {
+  from town
   claim every letter: Char {
     @firsts.has(letter)
       == ((old @firsts).has(letter) or town_leads_on(town, query, field, [letter]))
@@ -157,6 +166,7 @@ fn Endings.add_town(edit self, town: Town, query: Query, field: Field) {
 }
 
 fn Endings.add_street(edit self, street: Street, query: Query, field: Field) {
+  from street
   require field is not :town
   claim every letter: Char {
     @firsts.has(letter)
@@ -187,6 +197,7 @@ fn has_destination(street: Street, query: Query) -> Bool {
 }
 
 fn Endings.add_label(edit self, label: Label, typed: [Char]) {
+  from label
   claim every letter: Char {
     @firsts.has(letter) == ((old @firsts).has(letter) or label.begins_with(typed + [letter]))
   }
@@ -197,9 +208,14 @@ fn Endings.add_label(edit self, label: Label, typed: [Char]) {
 
   claim (@common is not none) == ((old @common) is not none or label.begins_with(typed))
 
+  var fits = false
   for spelling in label.spellings {
-    if spelling.letters.starts_with(typed) { @add(spelling.letters[typed.size..]) }
+    if not spelling.letters.starts_with(typed) { continue }
+    @add(spelling.letters[typed.size..])
+    fits = true
   }
+
+  if fits { @namesakes.add(label) }
 }
 
 fn Endings.add(edit self, ending: [Char]) {

@@ -1,5 +1,5 @@
 import ./plain_search {
-  query_after, remaining, small_atlas, SmallMap, useful_letters, with_letters,
+  completion, query_after, remaining, small_atlas, SmallMap, useful_letters, with_letters,
 }
 import ./sample_maps { atlas_of, street, town }
 
@@ -29,18 +29,21 @@ test "a town or a street that has no houses isn't offered" {
 }
 
 test "what's in the other fields narrows the letters, in any order" {
-  expect offered(:town, "", "", "9") == ("ck", "")
+  expect offered(:town, "", "", "9") == ("ck", "koln$")
   expect offered(:town, "", "br", "") == ("b", "bergen$")
-  expect offered(:street, "b", "", "1") == ("a", "abbey r")
+  expect offered(:street, "b", "", "1") == ("a", "abbey road$")
   expect offered(:number, "c", "", "") == ("19", "")
 }
 
-test "a completion stops where a name could end, or be spelled another way" {
+test "a completion stops where a name could end or go on" {
   expect offered(:town, "b", "", "") == ("e", "erg")
   expect offered(:town, "berg", "", "") == ("$e", "")
   expect offered(:town, "berg$", "", "") == ("", "")
-  expect offered(:town, "ko", "", "") == ("el", "")
-  expect offered(:street, "", "abbey r", "") == ("do", "")
+}
+
+test "a completion ends a name that could be spelled another way" {
+  expect offered(:town, "ko", "", "") == ("el", "ln$")
+  expect offered(:street, "", "abbey r", "") == ("do", "oad$")
 }
 
 test "the choices agree with a plain search that tries every letter" (
@@ -54,11 +57,7 @@ test "the choices agree with a plain search that tries every letter" (
     choices = find(atlas, query, field)
     expect choices.next == useful_letters(atlas, query, field)
 
-    var forced = List<Char>()
-    while useful_letters(atlas, with_letters(query, field, forced), field) is [only] {
-      forced.push(only)
-    }
-
+    forced = completion(atlas, query, field)
     expect choices.completion == forced
     expect remaining(atlas, with_letters(query, field, forced)) == remaining(atlas, query)
   }

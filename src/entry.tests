@@ -1,5 +1,5 @@
 import ./plain_search {
-  remaining, small_atlas, SmallMap, useful_letters, whole_list, with_letters, with_pick,
+  completion, remaining, small_atlas, SmallMap, useful_letters, whole_list, with_letters, with_pick,
 }
 import ./sample_maps { atlas_of, street, town }
 
@@ -142,12 +142,15 @@ test "any run of keys shows what a plain model does" (towns: SmallMap, moves: Li
         now = Position { ..now, query: with_letters(now.query, now.field, [letter]), top: 0 }
       }
       :complete => {
-        if useful_letters(atlas, now.query, now.field).size != 1 { continue }
+        rest = completion(atlas, now.query, now.field)
+        if rest.is_empty() {
+          expect entry.press(:complete) fails :nothing_to_complete
+          continue
+        }
+
         entry.press(:complete)
         past.push(now)
-        while useful_letters(atlas, now.query, now.field) is [only] {
-          now = Position { ..now, query: with_letters(now.query, now.field, [only]), top: 0 }
-        }
+        now = Position { ..now, query: with_letters(now.query, now.field, rest), top: 0 }
       }
       :pick(turn) => {
         rows = whole_list(atlas, now.query, now.list)

@@ -8,11 +8,11 @@ import ./search { Destination, Field, Query }
 import ./spellings
 import ./update { Change }
 
-pub type Place = Int where 0 <= it < 12
+pub type Place = Int where 0 <= it < 14
 
 const place_names = [
   "A", "Ab", "Ab|Abb", "Äb", "B|A", "St A", "A St|B", "Bab-a", "Apl|Aplatz", "Pl A|Platz A", "Aʿb",
-  "ʿ",
+  "ʿ", "Apl", "Aplatz",
 ]
 
 pub type House = Int where 0 <= it < 7
@@ -128,6 +128,40 @@ fn typed_out(names: Names, typed: [Char], spellings_of: fn(Str) -> List<Text>) -
 pub fn useful_letters(atlas: Atlas, query: Query, field: Field) -> List<Char> {
   alphabet.char_list()
     .filter(letter => remaining(atlas, with_letters(query, field, [letter])).size > 0)
+}
+
+// The rest of the name, if one row has every spelling that fits and typing it loses nothing.
+// Otherwise it's the letters that there's no choice about.
+pub fn completion(atlas: Atlas, query: Query, field: Field) -> List<Char> {
+  if rest_of_name(atlas, query, field) is some(rest)
+      and remaining(atlas, with_letters(query, field, rest)) == remaining(atlas, query) {
+    return rest
+  }
+
+  var forced = List<Char>()
+  while useful_letters(atlas, with_letters(query, field, forced), field) is [only] {
+    forced.push(only)
+  }
+
+  forced
+}
+
+fn rest_of_name(atlas: Atlas, query: Query, field: Field) -> List<Char>? {
+  typed = query.typed(field)
+  rows = whole_list(atlas, query, Kind.all[Int(field)])
+  all = rows.flat_map(row => own_spellings(row.item)).filter(whole => whole.starts_with(typed))
+  first = try rows.first_where(row => all.all(whole => own_spellings(row.item).has(whole)))
+  copy with_pick(query, first.item).typed(field)[typed.size..]
+}
+
+fn own_spellings(item: Item) -> List<List<Char>> {
+  label = match item {
+    :town(place) => place.label.value
+    :street(_, road) => road.label
+    :house(destination) => destination.house.value
+  }
+
+  label.spellings.map(spelling => copy spelling.letters[..])
 }
 
 // Picks one destination's town, street or house, if `pick` says to. It then types a useful letter
