@@ -196,7 +196,7 @@ fn has_destination(street: Street, query: Query) -> Bool {
   query.fits_street(street) and street.houses.any(house => query.fits_house(house.value))
 }
 
-fn Endings.add_label(edit self, label: Label, typed: [Char]) {
+inline fn Endings.add_label(edit self, label: Label, typed: [Char]) {
   from label
   claim every letter: Char {
     @firsts.has(letter) == ((old @firsts).has(letter) or label.begins_with(typed + [letter]))

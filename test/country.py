@@ -102,6 +102,21 @@ def check_lists(streets):
     report("lists and picks that search all destinations", display.times)
 
 
+def check_completions(streets):
+    """Completes a house number and a street's name that are each found all over the map."""
+    display = Client()
+    for field, typed, completion, count in [
+        ("number", "49", "$", sum(size == 49 for *_, size in streets)),
+        ("street", "talseest", "rasse$", sum(size for *_, name, size in streets if name == "Talseestraße")),
+    ]:
+        for line in ["OPEN 100", f"FIELD {field}", *(f"TYPE {letter}" for letter in typed)]:
+            screen = display.send(line)
+        assert screen["completion"] == completion and screen["count"] == count
+        screen = display.send("COMPLETE")
+        assert screen["typed"][field] == typed + completion and screen["count"] == count
+    report("keys that complete a name in many towns", display.times)
+
+
 def check_entry_during_update(lines):
     display = Client()
     before = [display.send(line) for line in ["OPEN 10", "TYPE a", "TYPE l"]][-1]
@@ -135,6 +150,14 @@ def check_limits():
     assert screen["picked"] == ["big", "1", "99999"] and screen["count"] == 1
     assert screen["typed"]["town"] == names[63].lower() + "$"
     report("keys on the largest street, with the most spellings", display.times)
+
+    namesake = line_of("STREET", town="big", id="2", names=names[::-1], houses=[["1"]])
+    assert "version" in update([namesake])
+    display.times.clear()
+    for line in ["OPEN 100", "TYPE 0", "FIELD street", "COMPLETE"]:
+        screen = display.send(line)
+    assert screen["typed"]["street"] == names[0].lower() + "$" and screen["count"] == 100_001
+    report("keys on two streets that both have the most spellings", display.times)
     assert "version" in update(["DROP_TOWN big"])
 
 
@@ -160,6 +183,7 @@ def main():
         print(f"loading the map in {len(updates)} updates: {time.monotonic() - began:.1f} s")
         check_whole_map(streets)
         check_lists(streets)
+        check_completions(streets)
         with ThreadPoolExecutor(4) as pool:
             runs = pool.map(lambda seed: enter_address(streets, seed), range(12))
             report("keys from four displays at once", [each for run in runs for each in run])
