@@ -3,7 +3,7 @@ part proofs/choices
 
 import ./atlas { Atlas, Street, Town }
 import ./label { Label, Letters }
-import ./namesakes { Namesakes }
+import ./namesakes { Namesakes, whole_name_of }
 import ./search { Field, matches, Query }
 
 // `next` has the letters that can come next, and `completion` has those that have to. If only a
@@ -13,10 +13,27 @@ pub data Choices { next: List<Char>, completion: List<Char> }
 pub spec fn Choices.are_right(self, atlas: Atlas, query: Query, field: Field) -> Bool {
   @offers_exactly_useful_letters(atlas, query, field)
     and @completion_loses_nothing(atlas, query, field)
-    and @completion_is_all_that_is_forced(atlas, query, field)
+    and @completion_is_right(atlas, query, field)
+    and (@completion.is_empty() or matches(atlas, query).size > 0)
     and @next.is_sorted()
     and @next.all_distinct(letter => letter)
-    and @completion.is_empty() == (@next.size != 1)
+}
+
+// The completion is the rest of the name if only its spelling is left to choose, as it always is
+// with one town, street or house left. Otherwise it's the letters that are forced.
+pub spec fn Choices.completion_is_right(self, atlas: Atlas, query: Query, field: Field) -> Bool {
+  labels = labels_left(atlas, query, field)
+  match whole_name_of(labels, query.typed(field)) {
+    some(whole) => query.typed(field) + @completion == whole
+    none => labels.size != 1
+      and @completion_is_all_that_is_forced(atlas, query, field)
+      and @completion.is_empty() == (@next.size != 1)
+  }
+}
+
+// The labels of the towns, the streets or the houses that remain, in the list's order.
+pub spec fn labels_left(atlas: Atlas, query: Query, field: Field) -> [Label] {
+  atlas.towns.flat_map(town => labels_in_town(town.value, query, field))
 }
 
 // A letter is offered if typing it would leave a destination, and only then.
@@ -95,11 +112,20 @@ pub fn find(atlas: Atlas, query: Query, field: Field) -> Choices {
     invariant (endings.common is not none)
       == any each in atlas.towns[..at] { town_leads_on(each.value, query, field, []) }
 
+    invariant endings.namesakes.typed == typed
+    invariant identical(
+      endings.namesakes.seen,
+      atlas.towns[..at].flat_map(each => labels_in_town(each.value, query, field)),
+    )
+
     endings.add_town(town.value, query, field)
   }
 
   spec seen = endings
-  completion = match endings.namesakes.whole_name() {
+  whole_name = endings.namesakes.whole_name()
+  prove identical(seen.namesakes.seen, labels_left(atlas, query, field))
+  prove whole_name == whole_name_of(labels_left(atlas, query, field), typed)
+  completion = match whole_name {
     some(whole) => copy whole[typed.size..]
     none => endings.common else []
   }
@@ -121,29 +147,44 @@ pub fn find(atlas: Atlas, query: Query, field: Field) -> Choices {
       identical(matches(atlas, longer), matches(atlas, query))
     }
   } by {
-    same_when_kept(atlas, query, field, choices.completion, longer)
+    if whole_name is none {
+      labels_fit_when_kept(atlas, query, field, choices.completion)
+    }
+
+    same_when_labels_fit(atlas, query, field, choices.completion, longer)
   }
 
   prove every letters: List<Char> {
-    letters.is_prefix_of(choices.completion)
+    letters.is_prefix_of(seen.common else [])
       == (letters.is_empty() or is_forced(atlas, query, field, letters))
   } by {
     forced_when_kept(atlas, query, field, letters)
     prove seen.allows(letters) == is_kept(atlas, query, field, letters)
   }
 
+  proof finds_when_leading_on(atlas, query, field, [], query)
+  prove if whole_name is not none { matches(atlas, query).size > 0 } by {
+    prove labels_left(atlas, query, field).size > 0
+    label_has_a_destination(atlas, query, field)
+  }
+
   prove choices.next.all_distinct(letter => letter)
-  proof only_letter_is_forced(atlas, query, field, choices)
+  prove if whole_name is none { choices.completion.is_empty() == (choices.next.size != 1) } by {
+    only_letter_is_forced(atlas, query, field, choices)
+  }
 
   choices
 }
 
 // A summary of how the spellings that have been seen go on after what was typed: their first
 // letters, and the start that they all have in common, which is none until one has been seen.
+// `namesakes` is given each label that has one of those spellings.
 type Endings { firsts: Set<Char> = Set(), common: List<Char>? = none, namesakes: Namesakes }
 
 fn Endings.add_town(edit self, town: Town, query: Query, field: Field) {
   from town
+  proved require @namesakes.typed == query.typed(field)
+  claim @namesakes.has_added(old @namesakes, labels_in_town(town, query, field))
   claim every letter: Char {
     @firsts.has(letter)
       == ((old @firsts).has(letter) or town_leads_on(town, query, field, [letter]))
@@ -168,6 +209,8 @@ fn Endings.add_town(edit self, town: Town, query: Query, field: Field) {
 fn Endings.add_street(edit self, street: Street, query: Query, field: Field) {
   from street
   require field is not :town
+  proved require @namesakes.typed == query.typed(field)
+  claim @namesakes.has_added(old @namesakes, labels_in_street(street, query, field))
   claim every letter: Char {
     @firsts.has(letter)
       == ((old @firsts).has(letter) or street_leads_on(street, query, field, [letter]))
@@ -198,6 +241,8 @@ fn has_destination(street: Street, query: Query) -> Bool {
 
 inline fn Endings.add_label(edit self, label: Label, typed: [Char]) {
   from label
+  proved require @namesakes.typed == typed
+  claim @namesakes.has_added(old @namesakes, if label.begins_with(typed) { [label] } else { [] })
   claim every letter: Char {
     @firsts.has(letter) == ((old @firsts).has(letter) or label.begins_with(typed + [letter]))
   }

@@ -27,6 +27,7 @@ pub type Label {
 } where spellings.size > 0
   // Each spelling points at one of the label's names.
   claim every spelling in @spellings { spelling.name < @names.size }
+  claim @spellings.all_distinct(spelling => spelling.letters)
 
 pub fn Label.of_place(names: Names) -> Label {
   claim if succeeds { result.names == names }
@@ -80,6 +81,11 @@ fn spell(names: Names, spellings_of: fn(Str) -> List<Text>) -> Label {
         any spelling in found { spelling.spells(each) }
       }
 
+      invariant found.all_distinct(spelling => spelling.letters)
+      invariant every spelling in found {
+        any each in seen { spelling.spells(each) }
+      }
+
       invariant every each in texts[..done] { seen.has(each) }
       invariant every earlier in names[..at] {
         every each in spellings_of(earlier) { seen.has(each) }
@@ -91,12 +97,30 @@ fn spell(names: Names, spellings_of: fn(Str) -> List<Text>) -> Label {
       }
 
       if text.is_empty() { fail Rejection.unspellable_name }
+      prove every each in seen {
+        if each != text { each.chars.remaining() != text.chars.remaining() }
+      } by {
+        same_characters_are_the_same_text(each, text)
+      }
+
+      prove every spelling in found {
+        if spelling.spells(text) { seen.has(text) }
+      }
+
       if seen.add(text) { found.push(Spelling { letters: letters_of(text), name: at }) }
     }
   }
 
   found.shrink_to_fit()
   Label { names, spellings: found, sort_key: sort_key(names[0]) }
+}
+
+proof fn same_characters_are_the_same_text(a: Str, b: Str) {
+  claim if a.chars.remaining() == b.chars.remaining() { a == b }
+
+  utf8_back(a, b)
+  prove a.chars.remaining() == a.char_list()
+  prove b.chars.remaining() == b.char_list()
 }
 
 fn letters_of(text: Str) -> Letters {
@@ -128,6 +152,10 @@ fn sort_key(name: Str) -> Text {
 
 pub spec fn Label.begins_with(self, typed: [Char]) -> Bool {
   any spelling in @spellings { typed.is_prefix_of(spelling.letters) }
+}
+
+pub spec fn Label.is_spelled(self, whole: [Char]) -> Bool {
+  any spelling in @spellings { spelling.letters == whole }
 }
 
 // Once the end mark has been typed, a label fits only if that's the whole of one of its spellings.

@@ -62,6 +62,34 @@ spec fn is_kept(atlas: Atlas, query: Query, field: Field, letters: [Char]) -> Bo
   every town in atlas.towns { town_is_kept(town.value, query, field, letters) }
 }
 
+spec fn labels_in_street(street: Street, query: Query, field: Field) -> [Label] {
+  if field is :street {
+    return if street_reaches(street, query, query.street, query.number) {
+      [street.label]
+    } else {
+      []
+    }
+  }
+
+  if not (query.admits(:street, street.id) and street.label.begins_with(query.street)) { return [] }
+  street.houses
+    .filter(house => query.admits(:number, house.names[0]) and house.begins_with(query.number))
+    .map(house => house.value)
+}
+
+spec fn labels_in_town(town: Town, query: Query, field: Field) -> [Label] {
+  if field is :town {
+    return if town_reaches(town, query, query.town) { [town.label.value] } else { [] }
+  }
+
+  if not (query.admits(:town, town.id) and town.label.begins_with(query.town)) { return [] }
+  town.streets.flat_map(street => labels_in_street(street.value, query, field))
+}
+
+spec fn all_fit(labels: [Label], typed: [Char]) -> Bool {
+  every label in labels { label.begins_with(typed) }
+}
+
 // Typing more never makes a label fit.
 proof fn fits_less(label: Label, typed: [Char], letters: [Char]) {
   about label_is_kept(label, typed, letters)
@@ -93,7 +121,8 @@ proof fn street_is_same(
   longer: Query,
 ) {
   require longer.extends(query, field, letters),
-    field is :town or street_is_kept(street.value, query, field, letters)
+    field is :town
+      or all_fit(labels_in_street(street.value, query, field), query.typed(field) + letters)
   claim identical(
     search.matches_in_street(town, street, longer),
     search.matches_in_street(town, street, query),
@@ -116,7 +145,8 @@ proof fn town_is_same(
   letters: [Char],
   longer: Query,
 ) {
-  require longer.extends(query, field, letters), town_is_kept(town.value, query, field, letters)
+  require longer.extends(query, field, letters),
+    all_fit(labels_in_town(town.value, query, field), query.typed(field) + letters)
   claim identical(search.matches_in_town(town, longer), search.matches_in_town(town, query))
 
   if town_reaches(town.value, query, query.town) {
@@ -131,14 +161,109 @@ proof fn town_is_same(
   }
 }
 
-proof fn same_when_kept(atlas: Atlas, query: Query, field: Field, letters: [Char], longer: Query) {
-  require longer.extends(query, field, letters), is_kept(atlas, query, field, letters)
+proof fn labels_fit_when_kept(atlas: Atlas, query: Query, field: Field, letters: [Char]) {
+  require is_kept(atlas, query, field, letters)
+  claim all_fit(labels_left(atlas, query, field), query.typed(field) + letters)
+
+  prove every town in atlas.towns {
+    all_fit(labels_in_town(town.value, query, field), query.typed(field) + letters)
+  } by {
+    if field is not :town and town_reaches(town.value, query, query.town) {
+      prove every street in town.streets {
+        all_fit(labels_in_street(street.value, query, field), query.typed(field) + letters)
+      }
+    }
+  }
+}
+
+proof fn same_when_labels_fit(
+  atlas: Atlas,
+  query: Query,
+  field: Field,
+  letters: [Char],
+  longer: Query,
+) {
+  require longer.extends(query, field, letters),
+    all_fit(labels_left(atlas, query, field), query.typed(field) + letters)
   claim identical(matches(atlas, longer), matches(atlas, query))
 
   prove every town in atlas.towns {
     identical(search.matches_in_town(town, longer), search.matches_in_town(town, query))
   } by {
     town_is_same(town, query, field, letters, longer)
+  }
+}
+
+proof fn label_has_a_destination(atlas: Atlas, query: Query, field: Field) {
+  require labels_left(atlas, query, field).size > 0
+  claim leads_on(atlas, query, field, [])
+
+  prove every town in atlas.towns {
+    if labels_in_town(town.value, query, field).size > 0 {
+      town_leads_on(town.value, query, field, [])
+    }
+  }
+}
+
+pub proof fn has_a_label_for_each_row(atlas: Atlas, query: Query, field: Field) {
+  claim identical(labels_left(atlas, query, field), match field {
+    :town => search.towns_left(atlas, query).map(town => town.label.value)
+    :street =>
+      atlas.towns.flat_map(town => search.streets_left(town, query)).map(street => street.label)
+    :number => matches(atlas, query).map(destination => destination.house.value)
+  })
+
+  towns_have_a_label_for_each_row(atlas.towns, query)
+}
+
+proof fn towns_have_a_label_for_each_row(towns: [Frozen<Town>], query: Query) {
+  claim identical(
+    towns.flat_map(town => labels_in_town(town.value, query, :town)),
+    towns
+      .filter(town => search.matches_in_town(town, query).size > 0)
+      .map(town => town.label.value),
+  )
+  claim identical(
+    towns.flat_map(town => labels_in_town(town.value, query, :street)),
+    towns.flat_map(town => search.streets_left(town, query)).map(street => street.label),
+  )
+  claim identical(
+    towns.flat_map(town => labels_in_town(town.value, query, :number)),
+    towns
+      .flat_map(town => search.matches_in_town(town, query))
+      .map(destination => destination.house.value),
+  )
+
+  if towns.last() is some(last) {
+    towns_have_a_label_for_each_row(towns[..towns.size - 1], query)
+    streets_have_a_label_for_each_row(last, last.streets, query)
+    prove town_reaches(last.value, query, query.town)
+      == (search.matches_in_town(last, query).size > 0)
+  }
+}
+
+proof fn streets_have_a_label_for_each_row(
+  town: Frozen<Town>,
+  streets: [Frozen<Street>],
+  query: Query,
+) {
+  claim identical(
+    streets.flat_map(street => labels_in_street(street.value, query, :street)),
+    streets
+      .filter(street => search.matches_in_street(town, street, query).size > 0)
+      .map(street => street.label),
+  )
+  claim identical(
+    streets.flat_map(street => labels_in_street(street.value, query, :number)),
+    streets
+      .flat_map(street => search.matches_in_street(town, street, query))
+      .map(destination => destination.house.value),
+  )
+
+  if streets.last() is some(last) {
+    streets_have_a_label_for_each_row(town, streets[..streets.size - 1], query)
+    prove street_reaches(last.value, query, query.street, query.number)
+      == (search.matches_in_street(town, last, query).size > 0)
   }
 }
 
@@ -150,36 +275,25 @@ spec fn is_whole(atlas: Atlas, query: Query, field: Field, whole: [Char]) -> Boo
 }
 
 spec fn town_has_whole(town: Town, query: Query, field: Field, whole: [Char]) -> Bool {
-  (if field is :town {
-    is_spelled(town.label.value, whole)
-  } else {
-    town.label.begins_with(query.town)
-  })
+  (if field is :town { town.label.is_spelled(whole) } else { town.label.begins_with(query.town) })
     and query.admits(:town, town.id)
     and any street in town.streets {
       (if field is :street {
-        is_spelled(street.label, whole)
+        street.label.is_spelled(whole)
       } else {
         street.label.begins_with(query.street)
       })
         and query.admits(:street, street.id)
         and any house in street.houses {
-          (if field is :number {
-            is_spelled(house.value, whole)
-          } else {
-            house.begins_with(query.number)
-          }) and query.admits(:number, house.names[0])
+          (if field is :number { house.is_spelled(whole) } else { house.begins_with(query.number) })
+            and query.admits(:number, house.names[0])
         }
     }
 }
 
-spec fn is_spelled(label: Label, whole: [Char]) -> Bool {
-  any spelling in label.spellings { spelling.letters == whole }
-}
-
 proof fn begins_a_whole(label: Label, typed: [Char]) {
   claim label.begins_with(typed)
-    == any whole: Letters { is_spelled(label, whole) and typed.is_prefix_of(whole) }
+    == any whole: Letters { label.is_spelled(whole) and typed.is_prefix_of(whole) }
 }
 
 proof fn town_leads_to_a_whole(town: Town, query: Query, field: Field, letters: [Char]) {
