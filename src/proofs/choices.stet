@@ -194,6 +194,8 @@ proof fn same_when_labels_fit(
   }
 }
 
+// ## Why the labels are those of the list's rows
+
 proof fn label_has_a_destination(atlas: Atlas, query: Query, field: Field) {
   require labels_left(atlas, query, field).size > 0
   claim leads_on(atlas, query, field, [])
@@ -203,6 +205,25 @@ proof fn label_has_a_destination(atlas: Atlas, query: Query, field: Field) {
       town_leads_on(town.value, query, field, [])
     }
   }
+}
+
+pub proof fn labels_are_counted(atlas: Atlas, query: Query, field: Field, counts: search.Counts) {
+  require counts.are_right(atlas, query)
+  claim labels_left(atlas, query, field).size == match field {
+    :town => counts.towns
+    :street => counts.streets
+    :number => counts.houses
+  }
+
+  has_a_label_for_each_row(atlas, query, field)
+  streets_add_up(atlas.towns, query)
+}
+
+proof fn streets_add_up(towns: [Frozen<Town>], query: Query) {
+  claim towns.sum(town => search.streets_left(town, query).size)
+    == towns.flat_map(town => search.streets_left(town, query)).size
+
+  if towns.size > 0 { streets_add_up(towns[..towns.size - 1], query) }
 }
 
 pub proof fn has_a_label_for_each_row(atlas: Atlas, query: Query, field: Field) {

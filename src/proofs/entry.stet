@@ -81,6 +81,70 @@ proof fn remains_on_the_way(atlas: Atlas, query: Query, destination: Destination
   search.matches_are_those_that_fit(atlas, query, destination)
 }
 
+// With one town, street or house left in the current field, one completion ends its name. There's
+// nothing to complete just if it has already ended.
+pub fn completion_ends_the_only_name(before: Entry) -> ProofOnly<Bool> {
+  proved require match before.view.field {
+    :town => before.view.counts.towns == 1
+    :street => before.view.counts.streets == 1
+    :number => before.view.counts.houses == 1
+  }
+
+  claim succeeds and result
+
+  View { query, field, counts, .. } = before.view
+  proof choices.labels_are_counted(before.atlas.value, query, field, counts)
+  spec had_ended = query.typed(field).last() == letters.end_mark
+  prove (query.typed(field) + before.view.choices.completion).last() == letters.end_mark
+  prove had_ended == before.view.choices.completion.is_empty()
+  var entry = copy before
+  entry.press(:complete) catch _ { return proof_only(had_ended) }
+  proof_only(not had_ended and entry.view.query.typed(field).last() == letters.end_mark)
+}
+
+// Each letter of a completion is offered in its turn, and typing them gives the same view of the
+// same map, which is all that a screen is made from.
+pub fn completion_can_be_typed(before: Entry) -> ProofOnly<Bool> {
+  proved require before.view.choices.completion.size > 0
+  claim succeeds and result
+
+  View { query, field, .. } = before.view
+  completion = before.view.choices.completion
+  var completed = copy before, entry = copy before
+  completed.press(:complete)
+  for at, letter in completion {
+    invariant identical(entry.atlas, before.atlas) and entry.rows == before.rows
+    invariant entry.view.field == field and entry.view.list == before.view.list
+    invariant entry.view.query.extends(query, field, completion[..at])
+    invariant at == 0 or entry.view.top == 0
+    invariant at == 0
+      or identical(entry.view.choices, choices.find(before.atlas.value, entry.view.query, field))
+
+    longer = entry.view.query.extended(field, [letter])
+    proof part_of_the_letters_leads_on(before.atlas.value, longer, completed.view.query)
+    if not entry.view.choices.next.has(letter) { fail Refusal.not_offered }
+    entry.press(:type_character(letter))
+  }
+
+  prove identical(entry.view.query, completed.view.query)
+  proof_only(
+    identical(entry.view, completed.view)
+      and identical(entry.atlas, completed.atlas)
+      and entry.rows == completed.rows
+  )
+}
+
+proof fn part_of_the_letters_leads_on(atlas: Atlas, shorter: Query, longer: Query) {
+  require matches(atlas, longer).size > 0, shorter.picked == longer.picked
+  require shorter.town.is_prefix_of(longer.town), shorter.street.is_prefix_of(longer.street)
+  require shorter.number.is_prefix_of(longer.number)
+  claim matches(atlas, shorter).size > 0
+
+  destination = matches(atlas, longer)[0]
+  search.matches_are_those_that_fit(atlas, longer, destination)
+  search.matches_are_those_that_fit(atlas, shorter, destination)
+}
+
 // The server calls `pressed`, and the rules for keys are on `press`, so the two have to agree.
 pub fn pressed_is_press(before: Entry, key: Key) -> ProofOnly<Bool> {
   claim succeeds and result
