@@ -22,6 +22,7 @@ pub spec fn Choices.are_right(self, atlas: Atlas, query: Query, field: Field) ->
 // The completion is the rest of the name if only its spelling is left to choose, as it always is
 // with one town, street or house left. Otherwise it's the letters that are forced.
 pub spec fn Choices.completion_is_right(self, atlas: Atlas, query: Query, field: Field) -> Bool {
+  opaque
   labels = labels_left(atlas, query, field)
   match whole_name_of(labels, query.typed(field)) {
     some(whole) => query.typed(field) + @completion == whole

@@ -116,11 +116,6 @@ pub fn Entry.press(edit self, key: Key) {
 
   claim if succeeds and key is :type_character(_) | :complete { @view.counts.houses > 0 }
 
-  // The choices don't depend on whether the letters were typed or completed.
-  claim if succeeds and key is :type_character(_) | :complete {
-    identical(@view.choices, choices.find(@atlas.value, @view.query, @view.field))
-  }
-
   // Any other character is typed as it folds, and is refused only if that would leave nothing.
   claim if key is :type_character(character) and not (old @view.choices.next).has(character) {
     if character == letters.end_mark {

@@ -105,10 +105,12 @@ pub fn Namesakes.whole_name(self) -> Letters? {
   claim if @seen.size == 1 { result is not none }
 
   if @is_ruled_out { return none }
+  proof first_to_cover_all_is_kept(@labels, @seen, @typed)
   at = try @labels.find_max_by(label => count_that_fit(label, @typed))
   proof only_the_fullest_can_cover_all(@labels, at, @typed)
   fullest = @labels[at]
   whole = fullest.spelling_for(@typed)
+  prove picked_spelling(fullest, @typed) == whole
   if not @shared.has(whole) { return none }
   if @labels.size == 1 or has_all_that_fit(fullest, @labels, @typed) { whole } else { none }
 }

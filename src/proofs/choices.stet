@@ -158,6 +158,10 @@ proof fn town_is_same(
     } by {
       street_is_same(town, street, query, field, letters, longer)
     }
+  } else {
+    prove not town_reaches(town.value, longer, longer.town)
+    prove search.matches_in_town(town, query).size == 0
+    prove search.matches_in_town(town, longer).size == 0
   }
 }
 

@@ -111,7 +111,7 @@ pub fn completion_can_be_typed(before: Entry) -> ProofOnly<Bool> {
   View { query, field, .. } = before.view
   completion = before.view.choices.completion
   var completed = copy before, entry = copy before
-  completed.press(:complete)
+  press_to_type(edit completed, :complete)
   for at, letter in completion {
     invariant identical(entry.atlas, before.atlas) and entry.rows == before.rows
     invariant entry.view.field == field and entry.view.list == before.view.list
@@ -123,7 +123,7 @@ pub fn completion_can_be_typed(before: Entry) -> ProofOnly<Bool> {
     longer = entry.view.query.extended(field, [letter])
     proof part_of_the_letters_leads_on(before.atlas.value, longer, completed.view.query)
     if not entry.view.choices.next.has(letter) { fail Refusal.not_offered }
-    entry.press(:type_character(letter))
+    press_to_type(edit entry, :type_character(letter))
   }
 
   prove identical(entry.view.query, completed.view.query)
@@ -132,6 +132,19 @@ pub fn completion_can_be_typed(before: Entry) -> ProofOnly<Bool> {
       and identical(entry.atlas, completed.atlas)
       and entry.rows == completed.rows
   )
+}
+
+// The choices don't depend on whether the letters were typed or completed.
+fn press_to_type(edit entry: Entry, key: Key) {
+  require key is :type_character(_) | :complete
+  claim if succeeds {
+    identical(
+      entry.view.choices,
+      choices.find(entry.atlas.value, entry.view.query, entry.view.field),
+    )
+  }
+
+  entry.press(key)
 }
 
 proof fn part_of_the_letters_leads_on(atlas: Atlas, shorter: Query, longer: Query) {

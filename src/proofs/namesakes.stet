@@ -29,15 +29,30 @@ spec fn stand_for(kept: [Label], seen: [Label], typed: [Char]) -> Bool {
     and (every label: Label {
       covers_all(label, kept, typed) == covers_all(label, seen, typed)
     })
-    and every others: Labels {
-      identical(
-        kept.first_where(label => covers_all(label, others.list, typed)),
-        seen.first_where(label => covers_all(label, others.list, typed)),
-      )
-    }
+    and every others: Labels { have_the_same_first(kept, seen, others, typed) }
 }
 
+spec fn have_the_same_first(kept: [Label], seen: [Label], others: Labels, typed: [Char]) -> Bool {
+  identical(
+    kept.first_where(label => covers_all(label, others.list, typed)),
+    seen.first_where(label => covers_all(label, others.list, typed)),
+  )
+}
+
+// This lets an `every` range over lists of any size.
 spec data Labels { list: List<Label> }
+
+proof fn first_to_cover_all_is_kept(kept: [Label], seen: [Label], typed: [Char]) {
+  require stand_for(kept, seen, typed)
+  claim identical(
+    kept.first_where(label => covers_all(label, kept, typed)),
+    seen.first_where(label => covers_all(label, seen, typed)),
+  )
+
+  prove have_the_same_first(kept, seen, Labels { list: seen }, typed)
+  prove kept.find_where(label => covers_all(label, kept, typed))
+    == kept.find_where(label => covers_all(label, seen, typed))
+}
 
 proof fn kept_label_stands_for_itself(kept: [Label], seen: [Label], label: Label, typed: [Char]) {
   require stand_for(kept, seen, typed)
