@@ -56,13 +56,18 @@ A request is one line of UTF-8, and its reply is one line of JSON. An error is `
 | `STATUS` | Replies with the latest map's `version` and its number of `towns` |
 
 All but `STATUS` reply with a screen. A request that's refused changes nothing.
-- `next` has the characters that can come next in `field`, and `completion` has those that have to.
+- `next` has the characters that can come next in `field`, and `completion` has those that have to, or the rest of a name when only its spelling is left to choose.
 - The characters are lower-case letters without accents, digits, the space, and `$`, which means "that's the whole name". So `1` finds houses 1 and 12, and `1$` only house 1.
 - `count` is the number of destinations that remain.
 - `list` says what's listed, `size` is the number of rows in that whole list, and `rows` shows them from position `top`, counting from 0.
 - A row has the names that fit what was typed. Its `id` is the town's id, the street's id and the house's main name.
 - Each town or street in which a destination remains has one row in its list, even if it has a namesake. The row has the `count` of those destinations, as in `{"town":"München","id":["m"],"count":2}` and `{"town":"München","street":"Marienplatz","id":["m","1"],"count":2}`.
 - `picked` is the `id` of the row that's picked, or `[]`.
+
+Only the spelling is left to choose when one remaining town has all the remaining towns' spellings that begin with what was typed, counting alternate names. The same goes for streets in the street field, and houses in the number field.
+- The completion is then what picking the first such row would add to the field, `$` included. With only München left, "mu" offers e and n, and completes with "nchen$". The driver may still type any spelling.
+- If that would lose a destination, the completion is just the characters that have to come next. So with Marienpl. and Marienplatz left, it stops at "marienpl".
+- `COMPLETE` isn't a pick. It leaves `picked`, the other fields, the current field and the kind of list alone.
 
 After a pick, only that row's destinations remain, and none of a namesake's. A later pick can narrow it.
 - Picking a street also picks its town, and picking a house picks all three. What was typed in the other fields still applies.
@@ -94,7 +99,7 @@ A name that would have more than 1,024 spellings is spelled as a house's is, wit
 
 A typed raised digit types a space and its digit in one step, leaving out the space at the start of a field or after another. So the later digits of a run have to be typed as plain ones: 12¹⁰ is `1`, `2`, `¹`, `0`.
 
-With five million destinations, a typical key takes 1 to 2 ms. The slowest take about 100 ms, when a house number comes before any town, whichever list is shown. A pick can take about as long. That map needs about 700 MB while it's being updated, and loads in 2 s at startup.
+With five million destinations, a typical key takes 1 to 2 ms. The slowest take about 100 ms, when a house number comes before any town, whichever list is shown. A pick can take about as long. If every house on the map shares an alternate name, keys in the number field can take twice that. That map needs about 700 MB while it's being updated, and loads in 2 s at startup.
 
 ## What's proved
 A destination *remains* if its town, street and house each have a spelling that begins with what was typed, and it's within any row that's picked. The proofs are about calls that finish, so they don't rule out a panic, or running out of memory.
@@ -106,7 +111,9 @@ A destination *remains* if its town, street and house each have a spelling that 
 - Each of those is counted in exactly one row of each list, in the same order, and no row is empty.
 - `PICK` accepts just the positions that the list has, unless that row is already picked. It leaves just the destinations that the row counted, and the offered characters go by those.
 - A pick types each of its fields on to the end of a spelling of the name that was shown, and leaves the others alone. It moves to the top of the list and to the field that are given above.
-- There's a completion exactly when one character is offered, and it's all that is forced. `COMPLETE` then types it, which leaves the same destinations in the same order.
+- When only a name's spelling is left to choose, the completion is what picking the first row with every spelling would add, unless that loses a destination. Otherwise there's a completion exactly when one character is offered, and it's all that is forced.
+- `COMPLETE` types the completion, which leaves the same destinations in the same order. Each of its characters would have been offered in turn, and typing them gives the same screen.
+- With just one town, street or house left in the current field, one completion ends its name, unless it's already ended.
 - Typing moves the window to the top. `FIELD` chooses the field and keeps the position. Both keep the kind of list and the pick. `LIST` chooses the list and moves to its top. `SCROLL` and `GOTO` go where they're asked, or to the nearest end of the list, and change nothing else.
 - After a character, a completion or a pick, and any scrolling or change of field or list, one backspace restores the entry exactly.
 - No key changes which map an entry is on, and a key that's refused changes nothing. A key that the entry would accept can still get `busy`.
@@ -133,7 +140,7 @@ A destination *remains* if its town, street and house each have a spelling that 
 
 ### Only tested
 - Which spellings and which sort key a name gets, which names fold to no word and are refused, the limit of 1,024 spellings, and how a typed character folds.
-- Which of the shown name's spellings a pick types, when several begin with what was typed.
+- Which of the shown name's spellings a pick or a completion types, when several begin with what was typed.
 - That a map from an earlier build loads. test/earlier_map has one.
 - Parsing requests, the words of errors, the replies to `STATUS` and to an update's lines, and whether a token is the right one.
 - That a connection hands each request to its entry, and keeps that entry until the next, so that updates leave it alone.
@@ -143,6 +150,6 @@ A destination *remains* if its town, street and house each have a spelling that 
 
 ## How it's built
 - **letters**, **spellings** and **label** turn names into what can be typed. The abbreviations are a table in spellings.stet.
-- **atlas** is one unchanging version of the map. **search** and **choices** look through it, **listing** makes the window's rows, and **entry** keeps a driver's place.
+- **atlas** is one unchanging version of the map. **search** and **choices** look through it, **namesakes** finds a name to complete, **listing** makes the window's rows, and **entry** keeps a driver's place.
 - **update** turns a supplier's changes into edits, and **state** saves them.
 - **talk** and **supplier** handle a connection, with **protocol** for requests and **screen** for replies.
