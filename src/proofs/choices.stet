@@ -203,12 +203,6 @@ proof fn same_when_labels_fit(
 proof fn label_has_a_destination(atlas: Atlas, query: Query, field: Field) {
   require labels_left(atlas, query, field).size > 0
   claim leads_on(atlas, query, field, [])
-
-  prove every town in atlas.towns {
-    if labels_in_town(town.value, query, field).size > 0 {
-      town_leads_on(town.value, query, field, [])
-    }
-  }
 }
 
 pub proof fn labels_are_counted(atlas: Atlas, query: Query, field: Field, counts: search.Counts) {

@@ -95,8 +95,6 @@ pub fn completion_ends_the_only_name(before: Entry) -> ProofOnly<Bool> {
   View { query, field, counts, .. } = before.view
   proof choices.labels_are_counted(before.atlas.value, query, field, counts)
   spec had_ended = query.typed(field).last() == letters.end_mark
-  prove (query.typed(field) + before.view.choices.completion).last() == letters.end_mark
-  prove had_ended == before.view.choices.completion.is_empty()
   var entry = copy before
   entry.press(:complete) catch _ { return proof_only(had_ended) }
   proof_only(not had_ended and entry.view.query.typed(field).last() == letters.end_mark)
@@ -126,7 +124,6 @@ pub fn completion_can_be_typed(before: Entry) -> ProofOnly<Bool> {
     press_to_type(edit entry, :type_character(letter))
   }
 
-  prove identical(entry.view.query, completed.view.query)
   proof_only(
     identical(entry.view, completed.view)
       and identical(entry.atlas, completed.atlas)

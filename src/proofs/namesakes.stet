@@ -48,10 +48,6 @@ proof fn first_to_cover_all_is_kept(kept: [Label], seen: [Label], typed: [Char])
     kept.first_where(label => covers_all(label, kept, typed)),
     seen.first_where(label => covers_all(label, seen, typed)),
   )
-
-  prove have_the_same_first(kept, seen, Labels { list: seen }, typed)
-  prove kept.find_where(label => covers_all(label, kept, typed))
-    == kept.find_where(label => covers_all(label, seen, typed))
 }
 
 proof fn kept_label_stands_for_itself(kept: [Label], seen: [Label], label: Label, typed: [Char]) {
@@ -96,6 +92,5 @@ proof fn only_the_fullest_can_cover_all(labels: [Label], at: Int, typed: [Char])
 
   if labels.find_where(label => covers_all(label, labels, typed)) is some(first) {
     cover_has_as_many(labels[first], labels[at], typed)
-    prove covers_all(labels[at], labels, typed)
   }
 }
