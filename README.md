@@ -102,16 +102,22 @@ A typed raised digit types a space and its digit in one step, leaving out the sp
 With five million destinations, a typical key takes 1 to 2 ms. The slowest take about 100 ms, when a house number comes before any town, whichever list is shown. A pick can take about as long. If every house on the map shares an alternate name, keys in the number field can take twice that. That map needs about 700 MB while it's being updated, and loads in 2 s at startup.
 
 ## What's proved
-A destination *remains* if its town, street and house each have a spelling that begins with what was typed, and it's within any row that's picked. The proofs are about calls that finish, so they don't rule out a panic, or running out of memory.
+A destination *remains* if its town, street and house each have a spelling that begins with what was typed, and it's within any row that's picked.
+
+The rules below share two gaps:
+- They go by the spellings that the server gives each place. It's only tested that those are the right ones for its accents, abbreviations and alternate names.
+- They're about calls that finish, so they don't rule out a panic, or running out of memory.
 
 **Entering an address,** on any map and after any run of keys:
-- A character is offered exactly when typing it would leave a destination, and the entry always accepts one that's offered. Any other is typed as it folds, or refused if that leaves nothing.
+- A character is offered exactly when adding it to the field would leave a destination, and the entry always accepts one that's offered.
+- Any other character, such as Ü, is typed as the knob's characters for it. It's refused just when it has none, or they would leave no destination.
 - In a new entry, every destination can be typed to its end with offered characters alone, by any of its spellings, and with the fields in any order.
 - The list of houses has every destination that remains and no other, and no id is in it twice.
-- Each of those is counted in exactly one row of each list, in the same order, and no row is empty.
+- Each remaining destination is counted in exactly one row of each list, in the same order, and no row is empty.
 - `PICK` accepts just the positions that the list has, unless that row is already picked. It leaves just the destinations that the row counted, and the offered characters go by those.
-- A pick types each of its fields on to the end of a spelling of the name that was shown, and leaves the others alone. It moves to the top of the list and to the field that are given above.
-- When only a name's spelling is left to choose, the completion is what picking the first row with every spelling would add, unless that loses a destination. Otherwise there's a completion exactly when one character is offered, and it's all that is forced.
+- A pick finishes each picked field with a spelling of the name that the row showed, and leaves the other fields alone. Picking a town moves to the street field and the top of the streets, and any other pick to the number field and the top of the houses.
+- When only a name's spelling is left to choose, the completion ends the name shown in the first row that has every spelling, unless the spelling that it would type loses a destination.
+- In every other case, there's a completion exactly when one character is offered, and it has all the characters that have to come next.
 - `COMPLETE` types the completion, which leaves the same destinations in the same order. Each of its characters would have been offered in turn, and typing them gives the same screen.
 - With just one town, street or house left in the current field, one completion ends its name, unless it's already ended.
 - Typing moves the window to the top. `FIELD` chooses the field and keeps the position. Both keep the kind of list and the pick. `LIST` chooses the list and moves to its top. `SCROLL` and `GOTO` go where they're asked, or to the nearest end of the list, and change nothing else.
@@ -123,15 +129,16 @@ A destination *remains* if its town, street and house each have a spelling that 
 - Each row has its town's, street's or house's id, and for each of its fields, a name that has a spelling which begins with what was typed. A town's or a street's row has the number of its destinations that remain.
 
 **The map:**
-- Each town, street and house has every spelling that's found for each of its names, and no other. Each spelling points at a name that it spells.
-- No town's id is on the map twice, no street's id is in a town twice, and no house's main name is in a street twice. Each list is in order of its sort keys.
-- After an update, each town and street is as the latest line about it says, with the houses that were sent, and the rest are as they were. No line is skipped, even one that's at fault.
+- When the spellings of a place's names are gathered, none is lost or added, and each is kept with a name that it spells.
+- No town's id is on the map twice, no street's id is in a town twice, and no house's main name is in a street twice.
+- The towns, each town's streets and each street's houses are kept sorted. How two names compare is only tested.
+- After an update, each town and street is as the latest line about it says, with the houses that were sent, and the rest are as they were. A faulty line is never skipped: it ends the whole update.
 - The map only changes by an update whose token was accepted, and each update is one commit.
 
 **The saved map,** taking the store library's word for what its tables do:
 - Every change leaves each street with its town, and gives a changed map the next version.
 - A map that this build saved is never refused at its startup, and loads as just the towns, streets and houses that were saved.
-- A town or a street is never refused for its spellings if each of its names folds to at least one word. So no abbreviation can have a saved name refused.
+- A town or a street is never refused for its spellings if each of its names has something to type. So a new abbreviation can't cause a saved name to be refused.
 - If the map that's searched agrees with the saved one before an update, it does afterward.
 
 ### Checked as it runs
@@ -139,8 +146,8 @@ A destination *remains* if its town, street and house each have a spelling that 
 - The rules about a street's town and the next version are also checked at every commit.
 
 ### Only tested
-- Which spellings and which sort key a name gets, which names fold to no word and are refused, the limit of 1,024 spellings, and how a typed character folds.
-- Which of the shown name's spellings a pick or a completion types, when several begin with what was typed.
+- Which spellings a place gets and where it sorts, which names have nothing to type and are refused, the limit of 1,024 spellings, and which of the knob's characters a typed one stands for.
+- Which of the shown name's spellings a pick or a completion types, when several begin with what was typed, and that the two choose the same one.
 - That a map from an earlier build loads. test/earlier_map has one.
 - Parsing requests, the words of errors, the replies to `STATUS` and to an update's lines, and whether a token is the right one.
 - That a connection hands each request to its entry, and keeps that entry until the next, so that updates leave it alone.
