@@ -573,6 +573,43 @@ test "house 12² is listed after 12, and isn't taken for 122" {
   })
 }
 
+test "typing a street's full stop doesn't rule that street out" {
+  with_server(() => {
+    expect put_streets(["Hauptstr.", "Hauptstr. Nord"]) == `{"version":1}`
+    before = screen_for("street", "Hauptstr")
+    expect before.typed.street == "hauptstr" and before.next == " $a" and before.count == 2
+    expect send("display", "TYPE .") == `{"error":"not_offered"}`
+    expect press(["SCROLL 0"]) == before
+
+    expect press(["TYPE $"]).rows.map(row => row.street) == ["Hauptstr."]
+    for gap in [" ", "-"] {
+      shown = press(["BACK", "TYPE {gap}"])
+      expect shown.rows.map(row => row.street) == ["Hauptstr. Nord"] and shown.completion == "nord$"
+    }
+  })
+}
+
+test "a town's closing bracket is refused, and a full stop where no name ends is a space" {
+  with_server(() => {
+    expect put_towns(["St. Albans", "Halle (Saale)", "Halle (Saale) Süd"]) == `{"version":1}`
+    shown = screen_for("town", "St.")
+    expect shown.typed.town == "st " and shown.completion == "albans$"
+
+    _ = screen_for("town", "halle saale")
+    expect send("display", "TYPE )") == `{"error":"not_offered"}`
+    expect press(["SCROLL 0"]).count == 2
+  })
+}
+
+test "a full stop in a house number is a space, even where a number ends" {
+  with_server(() => {
+    row = street_line("bath", 1, "Row", ["12", "12.1", "121"])
+    expect update("supplier", [bath, row]) == `{"version":1}`
+    shown = screen_for("number", "12.")
+    expect shown.typed.number == "12 " and shown.count == 1 and shown.completion == "1$"
+  })
+}
+
 test "a name with too many spellings commits, and is spelled as it's written" {
   (words, next) = each((10, " o"), (11, " "))
   with_server(() => {
