@@ -54,6 +54,58 @@ test "a character that stands for several can be typed wherever a name has it" {
   expect refused == []
 }
 
+table Word | written: Str {
+  halle    | "Halle"
+  saint    | "St"
+  street   | "Hauptstr"
+  south    | "Süd"
+}
+
+table Mark | written: Char {
+  stop     | '.'
+  shout    | '!'
+  bracket  | ')'
+}
+
+data MarkedWord { word: Word, marks: List<Mark> } where marks.size <= 3
+type MarkedName = List<MarkedWord> where 1 <= it.size <= 4
+
+// Each name on the map is the start of the next, and the driver carries on after a refused key.
+test "typing a name as it's written never rules it out, whatever marks close its words" (
+  longest: MarkedName,
+) {
+  field = each(Field.town, Field.street)
+  words = longest.map(part => part.word.written + part.marks.map(mark => "{mark.written}").join(""))
+  names = List.filled_by(words.size, last => words[..last + 1].join(" "))
+  places =
+    names.flat_map(name => [town("{name.size}", name), street("{name.size}", "1", name, ["1"])])
+  for name in names {
+    var entry = Entry(Frozen.of(atlas_of(places)), 9)
+    entry.press(:focus(field))
+    for character in name.chars {
+      entry.press(:type_character(character)) catch :not_offered {}
+    }
+
+    expect entry.window().any(row => row.item.id()[0] == "{name.size}")
+    entry.type_text("$")
+    expect entry.window().map(row => row.item.id()[0]) == ["{name.size}"]
+  }
+}
+
+test "where a name may end or go on, all other punctuation is a space" {
+  atlas = atlas_of([town("1", "A|A B"), street("1", "1", "A|A B", ["A|A B"])])
+  for (field, refused) in [(Field.town, "!)."), (Field.street, "!)."), (Field.number, "")] {
+    before = Entry(Frozen.of(atlas), 1).pressed(:focus(field)).pressed(:type_character('a'))
+    for mark in " !\"#%&()*+,-./:;<=>?@[]_…。．！）".chars {
+      if refused.char_list().has(mark) {
+        expect before.pressed(:type_character(mark)) fails :not_offered
+      } else {
+        expect before.pressed(:type_character(mark)).view.query.typed(field) == ['a', ' ']
+      }
+    }
+  }
+}
+
 test "a key that can't be used changes nothing" {
   var entry = new_entry()
   entry.type_text("g")
