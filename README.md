@@ -47,7 +47,7 @@ A request is one line of UTF-8, and its reply is one line of JSON. An error is `
 |-|-|
 | `OPEN rows` | Begins a new entry on the latest map, in the town field, with a window of 1 to 100 rows |
 | `FIELD town`, `FIELD street`, `FIELD number` | Chooses the field to type in |
-| `TYPE c` | Types one character, which may be a space. The error is `not_offered` if no destination would be left |
+| `TYPE c` | Types one character, which may be a space. The error is `not_offered` if no destination would be left, or if it's a name's closing mark, as described under Limits |
 | `COMPLETE` | Types the forced completion, or is `nothing_to_complete` |
 | `BACK` | Undoes the latest `TYPE`, `COMPLETE` or `PICK`, restoring the field, the kind of list, the position and what was picked, or is `nothing_to_undo` |
 | `LIST towns`, `LIST streets`, `LIST houses` | Chooses what the window lists, and moves it to the top. An entry begins with houses |
@@ -97,6 +97,8 @@ A line may have 256 bytes, or 1 MiB in an update. An update may have 16 MiB, so 
 
 A name that would have more than 1,024 spellings is spelled as a house's is, with no word abbreviated or written out. The other names of its town or street keep all of theirs.
 
+In the town and street fields, a typed `.`, `!` or `)` gets `not_offered` whenever `$` is offered, so "Hauptstr." keeps both Hauptstr. and Hauptstr. Nord. A space or a hyphen goes on to the longer name, even one that's written with none, such as Hauptstr.Nord. Otherwise, and in the number field, those three type a space. Other punctuation has no such rule, so the `]` of "Halle [Saale]" rules that town out if there's a Halle [Saale] Süd.
+
 A typed raised digit types a space and its digit in one step, leaving out the space at the start of a field or after another. So the later digits of a run have to be typed as plain ones: 12¹⁰ is `1`, `2`, `¹`, `0`.
 
 With five million destinations, a typical key takes 1 to 2 ms. The slowest take about 100 ms, when a house number comes before any town, whichever list is shown. A pick can take about as long. If every house on the map shares an alternate name, keys in the number field can take twice that. That map needs about 700 MB while it's being updated, and loads in 2 s at startup.
@@ -110,7 +112,7 @@ The rules below share two gaps:
 
 **Entering an address,** on any map and after any run of keys:
 - A character is offered exactly when adding it to the field would leave a destination, and the entry always accepts one that's offered.
-- Any other character, such as Ü, is typed as the knob's characters for it. It's refused just when it has none, or they would leave no destination.
+- Any other character, such as Ü, is typed as the knob's characters for it. It's refused just when it has none, when they would leave no destination, or when it's a `.`, `!` or `)` in the town or street field while `$` is offered.
 - In a new entry, every destination can be typed to its end with offered characters alone, by any of its spellings, and with the fields in any order.
 - The list of houses has every destination that remains and no other, and no id is in it twice.
 - Each remaining destination is counted in exactly one row of each list, in the same order, and no row is empty.

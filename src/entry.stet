@@ -116,9 +116,14 @@ pub fn Entry.press(edit self, key: Key) {
 
   claim if succeeds and key is :type_character(_) | :complete { @view.counts.houses > 0 }
 
-  // Any other character is typed as it folds, and is refused only if that would leave nothing.
+  // Any other character is typed as it folds, and is refused only if that would leave nothing, or
+  // if it may be the last of a town's or a street's name that remains.
   claim if key is :type_character(character) and not (old @view.choices.next).has(character) {
     if character == letters.end_mark {
+      fails :not_offered
+    } else if character is '.' | '!' | ')'
+        and old @view.field is :town | :street
+        and (old @view.choices.next).has(letters.end_mark) {
       fails :not_offered
     } else if letters.for_character(
       character,
@@ -222,6 +227,10 @@ fn Entry.last_top(self) -> Int { max(@view.size() - @rows, 0) }
 // A keyboard may send a character that the knob doesn't have, such as Ü for u, or ß for ss.
 fn Entry.letters_for(self, character: Char) -> List<Char> {
   if @view.choices.next.has(character) or character == letters.end_mark { return [character] }
+
+  // As a space, the full stop of Hauptstr. would leave only the longer names. House 12.1 needs it.
+  may_end_a_place = @view.field is not :number and @view.choices.next.has(letters.end_mark)
+  if may_end_a_place and character is '.' | '!' | ')' { return [] }
   letters.for_character(character, @view.query.typed(@view.field))
 }
 
