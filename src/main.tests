@@ -610,6 +610,26 @@ test "a full stop in a house number is a space, even where a number ends" {
   })
 }
 
+test "a geresh or gershayim is left out of a name, as an apostrophe is" {
+  with_server(() => {
+    expect put_streets(["ז׳בוטינסקי", "ז'בוטינסקי", "רמב\u{05f4}ם"]) == `{"version":1}`
+    shown = screen_for("street", "\u{5d6}")
+    expect shown.next == "\u{5d1}" and shown.count == 2
+    expect send("display", "TYPE \u{5f3}") == `{"error":"not_offered"}`
+    expect screen_for("street", "\u{5e8}\u{5de}\u{5d1}").next == "\u{5dd}"
+  })
+}
+
+test "a middle dot is left out after an l, and is a space elsewhere" {
+  with_server(() => {
+    expect put_streets(["Paral·lel", "Para\u{140}lel", "Nord·Est"]) == `{"version":1}`
+    shown = screen_for("street", "paral")
+    expect shown.next == "l" and shown.completion == "lel$" and shown.count == 2
+    expect send("display", "TYPE ·") == `{"error":"not_offered"}`
+    expect screen_for("street", "nord").completion == " est$"
+  })
+}
+
 test "a name with too many spellings commits, and is spelled as it's written" {
   (words, next) = each((10, " o"), (11, " "))
   with_server(() => {
