@@ -103,3 +103,29 @@ test "every other letter and mark is kept, and any of them can be a whole name" 
 test "the Hebrew punctuation among those marks still separates words" {
   expect fold_name("a{each('\u{5be}', '\u{5c0}', '\u{5c3}', '\u{5c6}')}b") == "a b"
 }
+
+// ## Punctuation inside a word
+
+test "no kind of apostrophe changes a name wherever it stands, or types anything" (
+  before: Text,
+  after: Text,
+) {
+  for mark in "'`´‘’ʻʼ\u{5f3}\u{5f4}".chars {
+    expect fold_name("{before}{mark}{after}") == fold_name("{before}{after}")
+    expect for_character(mark, fold_name(before).char_list()) == []
+  }
+}
+
+test "after any character, a middle dot is nothing if the knob's last is l, and else a space" {
+  var misspelled = List<Char>(), mistyped = List<Char>()
+  for character in characters(0, 0x1_ffff) {
+    typed = ['l'] + for_character(character, ['l'])
+    gap = if typed.last() is 'l' | ' ' { "" } else { " " }
+    if fold_name("l{character}·a") != fold_name("l{character}{gap}a") { misspelled.push(character) }
+    if for_character('·', typed) != gap.char_list() { mistyped.push(character) }
+  }
+
+  expect misspelled == [] and mistyped == []
+  expect fold_name("\u{13f}L \u{140}l l··l l ·l ·l") == "ll ll ll l l l"
+  expect for_character('\u{13f}', ['a']) == ['l']
+}
