@@ -33,6 +33,7 @@
 - A position that doesn't fit in a signed 64-bit number is malformed, so `PICK` gives it `bad_argument`, as `GOTO` does.
 - A typed character that the knob lacks is folded as names are, so Ü types u, ß types ss in one step, and a hyphen types a space.
 - Apostrophes are left out of names, and any other run of punctuation is one space. So a typed apostrophe, or a second space, is refused. So is a character that ends in punctuation, such as ⑴, at the end of a name.
+- Greek's ano teleia (U+0387) is the same character as the middle dot to Unicode, so it's also left out after an l.
 - An Arabic mark's isolated form, such as U+FE76, stands on a space, so it separates words as ¨ does.
 - Something that's left out of a name, such as a soft hyphen, doesn't end a run of raised digits. A run has no space after it, and lowered or circled digits have none before them, so 12₂ is spelled 122.
 - The same abbreviations apply to every town and street, whatever its language, so St Albans is also found as Sankt Albans. Houses aren't abbreviated.

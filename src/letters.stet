@@ -18,7 +18,7 @@ pub fn fold_name(name: Str) -> Text {
 // space can only follow a word.
 pub fn for_character(character: Char, typed: [Char]) -> List<Char> {
   var added = List<Char>(), previous = typed.last() else ' '
-  for letter in fold("{character}").chars {
+  for letter in fold("{character}", after: previous).chars {
     if letter != ' ' or previous != ' ' { added.push(letter) }
     previous = letter
   }
@@ -26,8 +26,9 @@ pub fn for_character(character: Char, typed: [Char]) -> List<Char> {
   added
 }
 
-// Folds text, leaving a space for each character that separates words.
-pub fn fold(text: Str, keeps_untyped_marks: Bool = false) -> Text {
+// Folds text, leaving a space for each character that separates words. `after` is the knob's
+// character that comes before it.
+pub fn fold(text: Str, after: Char = ' ', keeps_untyped_marks: Bool = false) -> Text {
   var folded = ""
   var raised_run_end: Size? = none  // in `folded`, so that what's left out doesn't end a run
   for written in text.chars {
@@ -37,6 +38,9 @@ pub fn fold(text: Str, keeps_untyped_marks: Bool = false) -> Text {
     starts_raised_run = is_raised_digit(written) and raised_run_end != folded.size
     if is_fraction(written) or starts_raised_run { folded.add(" ") }
     for part in unicode.nfkd(unicode.fold_full(unicode.nfkd("{written}"))).chars {
+      // Catalan has this dot inside words, as in Paral·lel.
+      follows_l = if folded.is_empty() { after == 'l' } else { folded.ends_with("l") }
+      if part == '·' and follows_l { continue }
       if keeps_untyped_marks or not is_untyped_mark(part) { folded.add(fold_part(part)) }
     }
 
@@ -56,7 +60,10 @@ fn fold_part(part: Char) -> Text {
 
 fn is_accent(character: Char) -> Bool { character is '\u{300}'..='\u{36f}' }
 
-fn is_apostrophe(character: Char) -> Bool { character is '\'' | '`' | '´' | '‘' | '’' | 'ʻ' | 'ʼ' }
+// The last two are Hebrew's geresh and gershayim.
+fn is_apostrophe(character: Char) -> Bool {
+  character is '\'' | '`' | '´' | '‘' | '’' | 'ʻ' | 'ʼ' | '\u{5f3}' | '\u{5f4}'
+}
 
 // A map may write these, but nobody types them.
 fn is_untyped_mark(character: Char) -> Bool {
