@@ -630,6 +630,31 @@ test "a middle dot is left out after an l, and is a space elsewhere" {
   })
 }
 
+test "towns, streets and houses are listed by the value of their Han numerals" {
+  ginza = "一二三四五六七八".chars.map(numeral => "銀座{numeral}丁目")
+  names = ginza.map(name => name[..]).reversed()
+  with_server(() => {
+    expect put_towns(names) == `{"version":1}`
+    expect press(["OPEN 8", "LIST towns"]).rows.map(row => row.town) == ginza
+    expect put_streets(names) == `{"version":2}`
+    expect press(["OPEN 8", "LIST streets"]).rows.filter_map(row => row.street) == ginza
+    expect update("supplier", [street_line("bath", 9, "Row", names)]) == `{"version":3}`
+    expect press(["OPEN 8"]).rows.filter_map(row => row.number) == ginza
+  })
+}
+
+test "Han numerals are listed among digits, and are still typed as they're written" {
+  with_server(() => {
+    expect put_streets([
+      "北二十一条", "北十条", "北二二条", "北三条", "北9条", "北二条", "北十一条",
+    ]) == `{"version":1}`
+    expect screen_for("street", "").rows.filter_map(row => row.street)
+      == ["北二条", "北三条", "北9条", "北十条", "北十一条", "北二十一条", "北二二条"]
+    shown = screen_for("street", "北二")
+    expect shown.next == "二十条" and shown.count == 3
+  })
+}
+
 test "a name with too many spellings commits, and is spelled as it's written" {
   (words, next) = each((10, " o"), (11, " "))
   with_server(() => {
