@@ -26,7 +26,9 @@
 - A forced completion isn't typed for the driver. The screen reports it, and the display takes it with one command, which one backspace undoes.
 - A completion ends a name when only its spelling is left to choose, as README.md describes, but rule 5 comes first. If that spelling would lose a destination, the completion is just the characters that have to come next. No other spelling or later row is tried.
 - The program is sized for a few million destinations, all in memory.
-- Each list is in order of the main names of town, street and house, with numbers compared by value, whatever their script or leading zeros. It keeps that order when a row shows an alternate name.
+- Each list is in order of the main names of town, street and house, with decimal numbers compared by value, whatever their script or leading zeros. It keeps that order when a row shows an alternate name.
+- Chinese and Japanese numerals are compared by value only where a whole run of 一 to 十 writes 1 to 99 in the usual way. Other runs, and other numerals that aren't decimal digits, Roman ones included, are ordered as letters.
+- The order goes by a name's plain spelling, so ③ and ㊂, which are spelled 3 and 三, are both ordered as 3.
 - Typing moves the window to the top of the list. Changing the field doesn't move it.
 - A change of field or of list isn't a step that backspace undoes. Backspace returns to the field, the list and the pick that there were just before the step.
 - A pick lasts until it's undone or the next `OPEN`. So to get from one town to its namesake, the driver goes back first.

@@ -100,6 +100,8 @@ A name that would have more than 1,024 spellings is spelled as a house's is, wit
 
 In the town and street fields, a typed `.`, `!` or `)` gets `not_offered` whenever `$` is offered, so "Hauptstr." keeps both Hauptstr. and Hauptstr. Nord. A space or a hyphen goes on to the longer name, even one that's written with none, such as Hauptstr.Nord. Otherwise, and in the number field, those three type a space. Other punctuation has no such rule, so the `]` of "Halle [Saale]" rules that town out if there's a Halle [Saale] Süd.
 
+Lists order decimal numbers by value, in any script. So too a whole run of 一二三四五六七八九十, if it writes a number from 1 to 99 in the usual way (三, 十, 十一, 二十, 二十一, but not 一十 or 二二). It isn't joined to digits beside it. Other runs, and all other numerals that aren't decimal digits, are ordered as letters, so Calle Ⅸ comes before Calle Ⅴ.
+
 A typed raised digit types a space and its digit in one step, leaving out the space at the start of a field or after another. So the later digits of a run have to be typed as plain ones: 12¹⁰ is `1`, `2`, `¹`, `0`.
 
 With five million destinations, a typical key takes 1 to 2 ms. The slowest take about 100 ms, when a house number comes before any town, whichever list is shown. A pick can take about as long. If every house on the map shares an alternate name, keys in the number field can take twice that. That map needs about 700 MB while it's being updated, and loads in 2 s at startup.

@@ -6,6 +6,7 @@ import ./spellings
 
 const max_name_size = 200  // in bytes
 const max_names = 64
+const han_numerals = ['一', '二', '三', '四', '五', '六', '七', '八', '九', '十']  // 1 to 10
 
 pub type Name = Text where it.size <= max_name_size
 
@@ -135,9 +136,9 @@ fn letters_of(text: Str) -> Letters {
 // house 10.
 fn sort_key(name: Str) -> Text {
   var key = ""
-  for run in letters.fold_name(name).char_list().chunks_by(letter => unicode.is_digit(letter)) {
-    if unicode.is_digit(run[0]) {
-      digits = run.filter_map(digit => unicode.digit_value(digit))
+  plain = letters.fold_name(name).char_list()
+  for run in plain.chunks_by(letter => (unicode.is_digit(letter), han_numerals.has(letter))) {
+    if digits_of(run) is some(digits) {
       significant = digits[(digits.find_where(digit => digit > 0) else digits.size)..]
       key.add(significant.size.zero_pad(3))
       for digit in significant { key.add_int(digit) }
@@ -148,6 +149,20 @@ fn sort_key(name: Str) -> Text {
 
   key.shrink_to_fit()
   key
+}
+
+// Returns the decimal digits of a run that's a number. Han numerals are one only if they write 1 to
+// 99 in the usual way.
+fn digits_of(run: [Char]) -> List<Int>? {
+  if unicode.is_digit(run[0]) { return run.filter_map(digit => unicode.digit_value(digit)) }
+  match run.filter_map(letter => (try han_numerals.find(letter)) + 1) {
+    [10] => [1, 0]
+    [units] => [units]
+    [10, units] if units < 10 => [1, units]
+    [tens, 10] if 1 < tens < 10 => [tens, 0]
+    [tens, 10, units] if 1 < tens < 10 and units < 10 => [tens, units]
+    else => none
+  }
 }
 
 pub spec fn Label.begins_with(self, typed: [Char]) -> Bool {
