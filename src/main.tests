@@ -655,6 +655,22 @@ test "Han numerals are listed among digits, and are still typed as they're writt
   })
 }
 
+test "an Ethiopic digit tells two streets apart, and can be a house's whole name" {
+  with_server(() => {
+    streets = [street_line("bath", 1, "፮ ኪሎ"), street_line("bath", 2, "፬ ኪሎ")]
+    expect update("supplier", [bath, streets[0], streets[1]]) == `{"version":1}`
+    both = screen_for("street", "")
+    expect both.next == "፬፮" and both.rows.map(row => row.id[1]) == ["2", "1"]
+    expect send("display", "TYPE 4") == `{"error":"not_offered"}`
+    four = press(["TYPE ፬"])
+    expect four.count == 1 and four.completion == " ኪሎ$"
+
+    expect update("supplier", [street_line("bath", 3, "Row", ["፩", "❶"])]) == `{"version":2}`
+    house = screen_for("number", "፩")
+    expect house.count == 1 and house.completion == "$"
+  })
+}
+
 test "a name with too many spellings commits, and is spelled as it's written" {
   (words, next) = each((10, " o"), (11, " "))
   with_server(() => {
