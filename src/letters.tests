@@ -100,6 +100,15 @@ test "every other letter and mark is kept, and any of them can be a whole name" 
   expect lost == [] and unspellable == []
 }
 
+test "no number is just a space, and one that has no plainer form is typed as itself" {
+  numbers = characters(0, 0x10_ffff).filter(each => unicode.category(each).label.starts_with("N"))
+  expect numbers.filter(number => fold_name("{number}").is_empty()) == []
+  for number in numbers {
+    if unicode.nfkd(unicode.fold_full("{number}")) != "{number}" { continue }
+    expect fold_name("a{number}b") == "a{number}b" and for_character(number, ['a']) == [number]
+  }
+}
+
 test "the Hebrew punctuation among those marks still separates words" {
   expect fold_name("a{each('\u{5be}', '\u{5c0}', '\u{5c3}', '\u{5c6}')}b") == "a b"
 }
