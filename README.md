@@ -79,6 +79,7 @@ A name is found by its start, with or without abbreviations (Abbey Rd, Saint Alb
 - Like accents and apostrophes, the marks that nobody types are left out of spellings and of the order. They are ʿ, ʾ, ʹ and ʺ; Arabic U+0640, U+064B to U+065F and U+0670, even as part of a letter, so that إ is ا; and the nonspacing Hebrew marks from U+0591 to U+05C7. Other scripts keep their marks, and rows show names as written.
 - A name that would be left with nothing to type keeps those marks. Typing one alone gets `not_offered`, unless it's offered.
 - Geresh (U+05F3) and gershayim (U+05F4) count as apostrophes, so they're always left out, and refused when typed. So is a middle dot when the knob's character before it is l, as in Paral·lel, ŀ and Ŀ. Any other middle dot is a space.
+- Whatever Unicode classes as a number is part of its word. One that has no plainer form, such as ፬ or ❶, is offered and typed as itself, so 4 doesn't find ፬.
 - A run of raised digits has a space before it, as a fraction has. So 12² is spelled and sorted as `12 2`, and 12¹⁰ as `12 10`.
 
 ### Updating the map

@@ -82,7 +82,8 @@ fn is_raised_digit(character: Char) -> Bool { character is '⁰' | '¹' | '²' |
 fn is_part_of_word(character: Char) -> Bool {
   unicode.is_letter(character)
     or unicode.is_digit(character)
-    or unicode.category(character) is :nonspacing_mark | :spacing_mark | :letter_number
+    or unicode.category(character) is :letter_number | :other_number
+    or unicode.category(character) is :nonspacing_mark | :spacing_mark
 }
 
 // Unicode doesn't split these into a plain letter and an accent.
