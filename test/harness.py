@@ -25,6 +25,16 @@ def stop_server(server):
     assert server.wait(60) == 0
 
 
+def megabytes_at_rest(server):
+    """Returns the memory that the server holds, once it has stopped giving any back."""
+    readings = []
+    while len(readings) < 10 or readings[-10] - readings[-1] > 1:
+        with open(f"/proc/{server.pid}/statm") as pages:
+            readings.append(int(pages.read().split()[1]) * os.sysconf("SC_PAGE_SIZE") // 10**6)
+        time.sleep(0.3)
+    return readings[-1]
+
+
 class Client:
     def __init__(self):
         self.socket = socket.create_connection(("127.0.0.1", PORT), timeout=120)
@@ -37,6 +47,16 @@ class Client:
         reply = self.replies.readline()
         self.times.append(time.monotonic() - began)
         return json.loads(reply)
+
+    def stage(self, lines):
+        """Begins an update that's small enough for its receipts to wait until it's all sent."""
+        self.socket.sendall("\n".join([f"UPDATE {TOKEN}", *lines, ""]).encode())
+        for staged in range(len(lines) + 1):
+            assert json.loads(self.replies.readline()) == {"staged": staged}
+
+    def commit(self, lines):
+        self.stage(lines)
+        assert "version" in self.send("COMMIT")
 
 
 def update(lines):
