@@ -1,0 +1,109 @@
+#!/usr/bin/env python3
+"""Draws runs of updates of several kinds. Each has to leave the built server with the screens that
+it has after a restart, in at most twice the memory, plus 30 MB."""
+import random
+import shutil
+
+from harness import Client, line_of, megabytes_at_rest, start_server, stop_server
+
+TURNS = 250
+STREETS = 10  # in a district
+HOUSES = 1_000  # in a district. Their labels take 50 MB, if each turn leaves its own behind.
+rng = random.Random(1)
+
+
+def town(id):
+    return line_of("TOWN", id=id, names=[id])
+
+
+def district(town, key, numbers):
+    houses = [[str(number)] for number in numbers]
+    return [
+        line_of("STREET", town=town, id=f"{key}/{n}", names=[f"Row {n}"], houses=houses[n::STREETS])
+        for n in range(STREETS)
+    ]
+
+
+def usual_district(key):
+    return district("a", key, rng.sample(range(3 * HOUSES), HOUSES))
+
+
+def unique_district(town, key):
+    block = rng.getrandbits(32)
+    return district(town, key, (f"{block:x}/{number}" for number in range(HOUSES)))
+
+
+def commit_in_two(supplier, lines):
+    cut = rng.randint(0, len(lines))
+    supplier.commit(lines[:cut])
+    supplier.commit(lines[cut:])
+
+
+def streets_added_and_sent_again(supplier):
+    for _ in range(TURNS):
+        commit_in_two(supplier, usual_district(rng.randrange(10 * TURNS)))
+
+
+def updates_that_are_all_open_at_once(_):
+    suppliers = [Client() for _ in range(TURNS)]
+    for turn, supplier in enumerate(suppliers):
+        supplier.stage(usual_district(turn))
+    for supplier in rng.sample(suppliers, TURNS):
+        assert "version" in supplier.send("COMMIT")
+
+
+def numbers_that_leave_and_return_during_updates(supplier):
+    waiting = [Client() for _ in range(TURNS)]
+    for turn, other in enumerate(waiting):
+        supplier.commit([town("b"), *district("b", turn, range(HOUSES))])
+        other.stage(district("a", turn, range(HOUSES)))
+        supplier.commit(["DROP_TOWN b"])
+    for other in waiting:
+        assert "version" in other.send("COMMIT")
+
+
+def names_that_leave_in_each_way(supplier):
+    for _ in range(TURNS):
+        lines = unique_district("a", "replaced") + unique_district("a", "dropped")
+        lines += [town("b"), *unique_district("b", "any"), "DROP_TOWN b"]
+        commit_in_two(supplier, lines + [f"DROP_STREET a dropped/{n}" for n in range(STREETS)])
+
+
+def screens():
+    display = Client()
+    return [display.send(line) for line in ["OPEN 100", "FIELD number", "TYPE 1", "LIST streets"]]
+
+
+def is_within_bound(run):
+    server = start_server()
+    try:
+        supplier = Client()
+        supplier.commit([town("a")])
+        run(supplier)
+        served, shown = megabytes_at_rest(server), screens()
+        stop_server(server)
+
+        server = start_server()
+        restarted = megabytes_at_rest(server)
+        assert screens() == shown
+        stop_server(server)
+    finally:
+        server.kill()
+        server.wait()
+        shutil.rmtree("data")
+    print(f"{run.__name__}: {served} MB, and {restarted} MB after a restart", flush=True)
+    return served <= 2 * restarted + 30
+
+
+def main():
+    runs = [
+        streets_added_and_sent_again,
+        updates_that_are_all_open_at_once,
+        numbers_that_leave_and_return_during_updates,
+        names_that_leave_in_each_way,
+    ]
+    too_large = [run.__name__ for run in runs if not is_within_bound(run)]
+    assert not too_large, too_large
+
+
+main()
