@@ -3,6 +3,7 @@
 part proofs/atlas
 
 import ./label { Label }
+import ./pool { Pool, Recount }
 import ./rejection { Rejection }
 
 pub type Id = Text where 1 <= it.size <= 64 and it.bytes.all(byte => byte is '!'..='~')
@@ -28,7 +29,13 @@ pub type Town {
     @streets[at - 1].label.sort_key <= @streets[at].label.sort_key
   }
 
-pub type Atlas { pub readonly version: Int, pub readonly towns: List<Frozen<Town>> }
+// The pool comes before the towns so that it's dropped first. Labels are then freed street by
+// street, which is much quicker than in order of hash.
+pub type Atlas {
+  pub readonly version: Int,
+  pub readonly house_labels: Pool,
+  pub readonly towns: List<Frozen<Town>>,
+}
   // No town is on the map twice.
   claim @towns.all_distinct(town => town.id)
   claim every at in 1..@towns.size { @towns[at - 1].label.sort_key <= @towns[at].label.sort_key }
@@ -41,7 +48,7 @@ pub fn Street.new(id: Id, take label: Label, take houses: List<Frozen<Label>>) -
   Street { id, label, houses }
 }
 
-pub fn Atlas.empty() -> Atlas { Atlas { version: 0, towns: [] } }
+pub fn Atlas.empty() -> Atlas { Atlas { version: 0, towns: [], house_labels: Pool.empty() } }
 
 // Call this before a search looks at the town's houses. A search meets each street's cache misses
 // one after another, while in this short loop they overlap.
@@ -55,6 +62,15 @@ pub type Edit =
   | put_street(town: Id, street: Frozen<Street>)
   | drop_town(id: Id)
   | drop_street(town: Id, id: Id)
+
+// Returns the same edit, made of the pool's labels wherever it has them.
+pub fn Edit.sharing(self, pool: Pool) -> Edit {
+  claim identical(result, self)
+
+  :put_street(town, street) = self else return self
+  houses = street.houses.map(house => pool.shared(house))
+  :put_street(town, Frozen.of(Street { id: street.id, label: street.label, houses }))
+}
 
 // ## What edits should do
 
@@ -131,7 +147,11 @@ pub fn Atlas.edited(self, edits: [Edit], version: Int) -> Atlas {
     }
   }
 
-  var draft = Draft { towns: Map.of(@towns, town => (town.id, town)) }
+  var draft = Draft {
+    towns: Map.of(@towns, town => (town.id, town)),
+    houses: Recount(@house_labels),
+  }
+
   prove every id: Text { identical(draft.towns.get(id), @town(id)) }
   for at, change in edits {
     invariant @allows(edits[..at])
@@ -148,7 +168,7 @@ pub fn Atlas.edited(self, edits: [Edit], version: Int) -> Atlas {
     draft.apply(change)
   }
 
-  Atlas { version, towns: draft.finish() }
+  Atlas { version, towns: draft.finish(), house_labels: draft.houses.pool() }
 }
 
 // A map that's being edited. What `labels` and `streets` have for a town overrides what's in
@@ -157,6 +177,7 @@ type Draft {
   towns: Map<Text, Frozen<Town>>,
   labels: Map<Text, Frozen<Label>> = Map(),
   streets: Map<Text, Map<Text, Frozen<Street>>> = Map(),
+  houses: Recount,
 }
   claim every id, town in @towns { town.id == id }
   claim every id, _ in @labels { @towns.has(id) }
@@ -194,13 +215,21 @@ fn Draft.apply(edit self, change: Edit) {
         @towns[id] = Frozen.of(Town { id, label, streets: [] })
       }
     }
-    :put_street(town, street) => @streets_to_edit(town).put(street.id, street)
-    :drop_town(id) => {
-      @towns.swap_remove(id)
-      @labels.swap_remove(id)
-      @streets.swap_remove(id)
+    :put_street(town, street) => {
+      replaced = @streets_to_edit(town).put(street.id, street)
+      @houses.add(street.houses)
+      if replaced is some(gone) { @houses.remove(gone.houses) }
     }
-    :drop_street(town, id) => if @towns.has(town) { @streets_to_edit(town).swap_remove(id) }
+    :drop_town(id) => {
+      town = @towns.swap_remove(id) else return
+      @labels.swap_remove(id)
+      streets = @streets.swap_remove(id)?.values() else town.streets
+      for gone in streets { @houses.remove(gone.houses) }
+    }
+    :drop_street(town, id) => {
+      if not @towns.has(town) { return }
+      if @streets_to_edit(town).swap_remove(id) is some(gone) { @houses.remove(gone.houses) }
+    }
   }
 }
 

@@ -1,5 +1,6 @@
 // What one town, street or house is called, and every way to type that.
 import unicode
+import xxh
 import ./letters
 import ./rejection { Rejection }
 import ./spellings
@@ -12,6 +13,12 @@ pub type Name = Text where it.size <= max_name_size
 
 // The main name comes first, and then any alternates.
 pub type Names = List<Name> where 1 <= it.size <= max_names
+
+pub fn hash_of(names: Names) -> u64 {
+  var hash: u64 = 0
+  for name in names { hash = xxh.xxh64(name, seed: hash) }
+  hash
+}
 
 // One way to type the name that's at position `name` in a label's names.
 pub data Spelling { letters: Letters, name: Size }

@@ -138,6 +138,7 @@ fn State.read_atlas(self) -> Atlas {
   claim if @is_valid() { succeeds and @agrees_with(result) }
 
   empty = Atlas.empty()
+  pool = empty.house_labels
   var labeler = Labeler.new(), edits = List<Edit>()
   for row in @towns.all() {
     invariant every key: (Id, Id) { empty.street_after(edits, key.0, key.1) is none }
@@ -145,7 +146,9 @@ fn State.read_atlas(self) -> Atlas {
       _rest.rows_left().has(id) or is_same_town(@towns.row(id), empty.town_label_after(edits, id))
     }
 
-    edits.push(labeler.edit_for(:put_town(TownData { id: row.key(), names: row.value().names })))
+    edits.push(
+      labeler.edit_for(:put_town(TownData { id: row.key(), names: row.value().names }), pool)
+    )
   }
 
   for row in @streets.all() {
@@ -161,7 +164,7 @@ fn State.read_atlas(self) -> Atlas {
 
     (town, id) = row.key()
     StreetRow { names, houses } = row.value()
-    edits.push(labeler.edit_for(:put_street(StreetData { town, id, names, houses })))
+    edits.push(labeler.edit_for(:put_street(StreetData { town, id, names, houses }), pool))
   }
 
   empty.edited(edits, @version)
@@ -187,7 +190,7 @@ fn State.apply(edit self, update: Update, at_startup: Frozen<Atlas>?) -> Int {
 
   map = @atlas(at_startup)
   @version += 1
-  @atlases.put(latest, Frozen.of(map.edited(update.edits, @version)))
+  @atlases.put(latest, Frozen.of(map.edited(update.edits_for(map.value), @version)))
   for at, change in update.changes {
     invariant if (old self).agrees_with(map.value) { @agrees_after(map.value, update.edits[..at]) }
 

@@ -56,9 +56,11 @@ test "updates leave the map that a plain model has, and a restart finds the same
   var state = State {}, model = Model {}
   at_startup = Frozen.of(state.read_atlas())
   for steps in updates {
-    var update = Update.new()
+    var update = Update(state.version)
     for step in steps {
-      if model.follow(step) { update.add(step.change()) }
+      if model.follow(step) {
+        update.add(step.change(), state.atlas(at_startup).house_labels)
+      }
     }
 
     version = state.apply(update, at_startup)
@@ -67,6 +69,29 @@ test "updates leave the map that a plain model has, and a restart finds the same
     expect addresses(latest_map.value).sorted() == model.addresses()
     expect state.read_atlas() == latest_map.value
   }
+}
+
+// Returns an update that was sent while the map was empty.
+fn update_of(changes: [Change]) -> Update {
+  var update = Update(0)
+  for change in changes { update.add(change, Atlas.empty().house_labels) }
+  update
+}
+
+test "the map is the same in one update, or in several that were all begun before any committed" (
+  updates: List<List<Step>>,
+) {
+  var divided = State {}, whole = State {}, model = Model {}, all = List<Change>()
+  at_startup = Frozen.of(Atlas.empty())
+  for steps in updates {
+    changes = steps.filter_map(step => if model.follow(step) { step.change() } else { none })
+    _ = divided.apply(update_of(changes), at_startup)
+    all.append(changes)
+  }
+
+  _ = whole.apply(update_of(all), at_startup)
+  (a, b) = (divided.atlas(at_startup), whole.atlas(none))
+  expect a.towns == b.towns and a.house_labels == b.house_labels
 }
 
 test "a saved name that now has too many spellings still loads" {
@@ -78,12 +103,6 @@ test "a saved name that now has too many spellings still loads" {
 }
 
 // ## The rules, which no update breaks, so these break them on purpose
-
-fn update_of(changes: [Change]) -> Update {
-  var update = Update.new()
-  for change in changes { update.add(change) }
-  update
-}
 
 // Returns the name of the rule that an edit breaks, on a map of Bath with a street and York with
 // none.
@@ -98,7 +117,7 @@ fn broken_rule(make_edit: fn(edit State) fails Rejection) -> Text? {
   tx.broken_rule.map(rule => "{rule.text()}")
 }
 
-fn State.next_version(edit self) { _ = @apply(Update.new(), none) }
+fn State.next_version(edit self) { _ = @apply(Update(@version), none) }
 
 test "a street can't be saved without its town" {
   for (place, broken) in [("york", none), ("leeds", some("every street has its town"))] {

@@ -61,11 +61,11 @@ fn read_changes(edit connection: listener.Connection) -> Update {
     last listener.Connection.read_line returned received and received == parsed
   }
 
-  claim before Update.add(_, staged) {
+  claim before Update.add(_, staged, _) {
     last protocol.parse_in_update returned :add(parsed) and identical(parsed, staged)
   }
 
-  var update = Update.new(), size = 0
+  var update = Update(state.latest_atlas().version), size = 0
   loop {
     connection.send("{json.encode(Staged { staged: update.changes.size })}\n")
     connection.mark_idle()
@@ -77,7 +77,7 @@ fn read_changes(edit connection: listener.Connection) -> Update {
     // Displays need memory too. An update that only drops things may go on, since it frees some.
     adds_data = change is :put_town(_) | :put_street(_)
     if adds_data and not config.has_memory_for_growth(room_to_commit) { fail Rejection.not_saved }
-    update.add(change)
+    update.add(change, state.latest_atlas().house_labels)
   }
 }
 

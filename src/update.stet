@@ -1,9 +1,9 @@
 // A map update: the changes as a supplier sends them, and the edits that they make to an atlas.
-import fnv
 import json { Json }
 import unicode
-import ./atlas { Edit, Id, Street }
-import ./label { Label, Names }
+import ./atlas { Atlas, Edit, Id, Street }
+import ./label { hash_of, Label, Names }
+import ./pool { Pool }
 import ./rejection { Rejection }
 
 pub data TownData is Json { id: Id, names: Names }
@@ -65,9 +65,9 @@ pub spec fn is_street(street: Street, names: Names, houses: [Names]) -> Bool {
     and every house in street.houses { is_house(house.value) }
 }
 
-// Turns changes into edits. Millions of houses have only a few thousand numbers between them, so
-// it makes one label for each number, and the houses share it. It finds them by a hash of their
-// names, since copies of the names would leave holes all through the atlas when they were freed.
+// Turns changes into edits. Houses with the same names share one label, which is the pool's if it
+// has one. It finds them by a hash of their names, since copies of the names would leave holes all
+// through the atlas when they were freed.
 pub type Labeler { house_labels: Map<u64, Frozen<Label>> = Map() }
   claim every _, label in @house_labels {
     Label.of_house(label.names) returns _ and is_house(label.value)
@@ -75,26 +75,26 @@ pub type Labeler { house_labels: Map<u64, Frozen<Label>> = Map() }
 
 pub fn Labeler.new() -> Labeler { Labeler {} }
 
-pub fn Labeler.edit_for(edit self, change: Change) -> Edit {
+pub fn Labeler.edit_for(edit self, change: Change, pool: Pool) -> Edit {
   claim succeeds == change.is_sound()
   claim if succeeds { change.is_made_by(result) }
 
   match change {
     :put_town(town) => :put_town(town.id, Frozen.of(Label.of_place(town.names)))
-    :put_street(street) => :put_street(street.town, Frozen.of(@street(street)))
+    :put_street(street) => :put_street(street.town, Frozen.of(@street(street, pool)))
     :drop_town(id) => :drop_town(id)
     :drop_street(town, id) => :drop_street(town, id)
   }
 }
 
-fn Labeler.street(edit self, street: StreetData) -> Street {
+fn Labeler.street(edit self, street: StreetData, pool: Pool) -> Street {
   claim succeeds == (is_sound_place(street.names) and are_sound_houses(street.houses))
   claim if succeeds {
     result.id == street.id and is_street(result, street.names, street.houses)
   }
 
   refuse_duplicates(street.houses)
-  houses = street.houses.map(names => @house_label(names))
+  houses = street.houses.map(names => @house_label(names, pool))
   prove houses.map(house => house.names) == street.houses
   prove every house in houses { is_house(house.value) }
   spec unsorted = houses
@@ -111,13 +111,13 @@ fn refuse_duplicates(houses: [Names]) {
   if main_names.size < houses.size { fail Rejection.duplicate_house }
 }
 
-fn Labeler.house_label(edit self, names: Names) -> Frozen<Label> {
+fn Labeler.house_label(edit self, names: Names, pool: Pool) -> Frozen<Label> {
   claim succeeds == (Label.of_house(names) returns _)
   claim if succeeds { result.names == names and is_house(result.value) }
 
-  hash = fnv.hash_64(names.join("\n"))
+  hash = hash_of(names)
   if @house_labels.get(hash) is some(label) and label.names == names { return label }
-  label = Frozen.of(Label.of_house(names))
+  label = pool.shared(Frozen.of(Label.of_house(names)))
   @house_labels[hash] = label
   label
 }
@@ -128,17 +128,29 @@ pub type Update {
   pub readonly changes: List<Change> = [],
   pub readonly edits: List<Edit> = [],
   labeler: Labeler = Labeler {},
+  first_version: Int,  // of the map, when the update began
 }
   // What gets saved and what gets searched are the same changes, in the same order.
   claim @changes.size == @edits.size
     and every at, change in @changes { change.is_sound() and change.is_made_by(@edits[at]) }
 
-pub fn Update.new() -> Update { Update {} }
+pub fn Update.new(first_version: Int) -> Update { Update { first_version } }
 
-pub fn Update.add(edit self, take change: Change) {
+// The pool is the latest map's. An update doesn't keep it, or a slow one would hold on to old
+// names.
+pub fn Update.add(edit self, take change: Change, pool: Pool) {
   claim succeeds == change.is_sound()
   claim if succeeds { identical(@changes, old @changes + [change]) }
 
-  @edits.push(@labeler.edit_for(change))
+  @edits.push(@labeler.edit_for(change, pool))
   @changes.push(change)
+}
+
+// Returns the edits, sharing this map's labels. They already do, unless another update has
+// committed since this one began.
+pub fn Update.edits_for(self, map: Atlas) -> List<Edit> {
+  claim identical(result, @edits)
+
+  if map.version == @first_version { return @edits }
+  @edits.map(change => change.sharing(map.house_labels))
 }
