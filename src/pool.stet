@@ -2,7 +2,7 @@
 // them, so an update takes its labels from here, and a search finds them all in the cache.
 import ./label { hash_of, Label }
 
-const max_leaf_size = 16
+const max_leaf_size = 32
 
 // One short line can drop millions of labels, and has to work when memory is short. So a recount
 // edits the tree whenever it has this many to remove.
@@ -18,7 +18,11 @@ data Use { hash: u64, label: Frozen<Label>, houses: Size }
 // of it with the last. A leaf is sorted by hash.
 pub type Pool { root: Frozen<Node> }
 
-type Node = leaf(List<Use>) | fork(zero: Frozen<Node>, one: Frozen<Node>)
+type Node = leaf(List<Use>) | fork(zero: Frozen<Node>, one: Frozen<Node>, padding: Padding)
+
+// This makes a node larger than a label's parts. Otherwise new labels fill the scattered gaps that
+// old nodes leave, which made searching a million of them three times as slow.
+type Padding = [u64; 16]
 
 pub fn Pool.empty() -> Pool { Pool { root: leaf_of([]) } }
 
@@ -32,8 +36,8 @@ pub fn Pool.shared(self, label: Frozen<Label>) -> Frozen<Label> {
 fn Node.find(self, hash: u64, bit: u64) -> Frozen<Label>? {
   match self {
     :leaf(uses) => uses.first_where(use => use.hash == hash)?.label
-    :fork(zero, _) if (hash & bit) == 0 => zero.find(hash, bit >> 1)
-    :fork(_, one) => one.find(hash, bit >> 1)
+    :fork(zero, _, _) if (hash & bit) == 0 => zero.find(hash, bit >> 1)
+    :fork(_, one, _) => one.find(hash, bit >> 1)
   }
 }
 
@@ -92,7 +96,7 @@ fn Recount.recounted(self, uses: [Use], fresh: [u64]) -> List<Use> {
 
 fn Node.halves(self, bit: u64) -> (Frozen<Node>, Frozen<Node>) {
   match self {
-    :fork(zero, one) => (zero, one)
+    :fork(zero, one, _) => (zero, one)
     :leaf(uses) => {
       ones = uses.partition_point(use => (use.hash & bit) == 0)
       (leaf_of(uses[..ones]), leaf_of(uses[ones..]))
@@ -106,7 +110,7 @@ fn joined(take zero: Frozen<Node>, take one: Frozen<Node>) -> Frozen<Node> {
     return leaf_of(low + high)
   }
 
-  Frozen.of(Node.fork(zero, one))
+  Frozen.of(Node.fork(zero, one, [0; 16]))
 }
 
 fn leaf_of(take uses: List<Use>) -> Frozen<Node> {

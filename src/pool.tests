@@ -3,7 +3,7 @@ import ./label { Name }
 fn Node.uses(self) -> List<Use> {
   match self {
     :leaf(uses) => uses
-    :fork(zero, one) => zero.uses() + one.uses()
+    :fork(zero, one, _) => zero.uses() + one.uses()
   }
 }
 
