@@ -1,8 +1,5 @@
 # Notes
 
-## Open questions
-- Should a completion look for another spelling when the one that a pick would type loses a destination? With Marienpl. and Marienplatz left, the first has every spelling, but its "marienpl$" would lose the second, against rule 5. So the completion stops at "marienpl", though "marienplatz$" would keep both.
-
 ## Rules that must always hold
 1. Every character that I'm offered leads to at least one real destination.
 2. No character that leads to a destination is withheld from me.
@@ -20,6 +17,8 @@
 14. After a pick, I'm offered just the characters that lead to a destination within it.
 15. When just one town, street or house is left in the field that I'm typing in, one completion ends its name, unless it's already ended.
 16. Whatever a completion types, I could have typed with offered characters, and got the same screen.
+17. A map gives the same screens however its updates were divided, apart from its version.
+18. Names that have left the map don't pile up in memory.
 
 ## Other rules
 - A destination is one house of one street of one town. A street that has no houses is never offered, so a map that wants it offered gives it a house such as "Centre".
@@ -34,7 +33,7 @@
 - A pick lasts until it's undone or the next `OPEN`. So to get from one town to its namesake, the driver goes back first.
 - A position that doesn't fit in a signed 64-bit number is malformed, so `PICK` gives it `bad_argument`, as `GOTO` does.
 - A typed character that the knob lacks is folded as names are, so Ü types u, ß types ss in one step, and a hyphen types a space.
-- Apostrophes are left out of names, and any other run of punctuation is one space. So a typed apostrophe, or a second space, is refused. So is a character that ends in punctuation, such as ⑴, at the end of a name.
+- Apostrophes are left out of names, and any other run of punctuation is one space. So a typed apostrophe, or a second space, is refused. So is a character that ends in punctuation, such as ⑴, at the end of a name. README.md has the exceptions for a middle dot, and for a typed `.`, `!` or `)`. Their other forms, such as the full-width ）, type a space.
 - Greek's ano teleia (U+0387) is the same character as the middle dot to Unicode, so it's also left out after an l.
 - An Arabic mark's isolated form, such as U+FE76, stands on a space, so it separates words as ¨ does.
 - Something that's left out of a name, such as a soft hyphen, doesn't end a run of raised digits. A run has no space after it, and lowered or circled digits have none before them, so 12₂ is spelled 122.
@@ -42,7 +41,8 @@
 - Two houses of a street can't have the same main name, apart from case. Only main names are compared, so `["1","Rose Cottage"]` and `["Rose Cottage","1"]` are two houses. Towns and streets are told apart by id alone, so two may have the same name.
 - Dropping a town or a street that isn't on the map does nothing, and isn't an error.
 - Updates from several suppliers apply in the order in which they commit, and the later one wins.
-- When memory is short, an update that adds or replaces anything gets `not_saved`, and one that only drops things is let through. One that runs out of memory anyway has its connection reset.
+- When memory is short, an update that adds or replaces anything gets `not_saved`, and one that only drops things is let through. One that runs out of memory anyway gets `not_saved`, or has its connection reset.
+- However its updates were divided, a server with no entry open holds at most twice the memory that it would after a restart, plus 30 MB, and its keys typically take at most twice as long. README.md lists the runs of updates that go over.
 - A restart of the same build needs about the memory that the map was served in. If the limit is lowered until the map takes over three quarters of it, even an update that only drops things is refused.
 - A saved map needn't fit the same memory in a later build. No spelling is withheld to save room, and whoever runs the server raises the limit.
 - An entry lasts as long as its connection, which is closed after an hour of silence, an unknown command or a line that's too long.

@@ -107,6 +107,23 @@ A typed raised digit types a space and its digit in one step, leaving out the sp
 
 With five million destinations, a typical key takes 1 to 2 ms. The slowest take about 100 ms, when a house number comes before any town, whichever list is shown. A pick can take about as long. If every house on the map shares an alternate name, keys in the number field can take twice that. That map needs about 700 MB while it's being updated, and loads in 2 s at startup.
 
+### Memory and speed after updates
+However the updates were divided, a server with no entry open holds at most twice the memory that it would after a restart, plus 30 MB, and its keys typically take at most twice as long. A large update's working memory takes a few seconds to be given back. A name is freed once it has left the map and every open entry.
+
+These runs had five million destinations, unless they say otherwise. Each figure is followed by the one after a restart.
+
+| Run | Memory | First key of a number | First key of a street |
+|-|-|-|-|
+| One street to an update | 167 MB, 174 | 189 ms, 159 | 91 ms, 65 |
+| 950 updates that each send 2,000 random streets again | 194 MB, 172 | 187 ms, 111 | 96 ms, 51 |
+| A million houses with names of their own, one town to an update | 324 MB, 322 | 85 ms, 66 | 21 ms, 16 |
+
+Two kinds of run can go over those bounds, whatever the size of their updates. A street stays where it was first put in memory, since packing the streets together again would take a second copy of the map.
+- **Dropping most of the map, from all over it.** With nine streets in ten dropped, the server held 136 MB, against 37 after a restart. With seven in ten it held 152 against 69, which is within the bound. Later updates reuse the gaps, and sending the remaining streets again brought the 136 MB down to 55.
+- **Sending each town's streets scattered among other towns'** can slow the keys that come before any town. With 200,000 numbered streets dealt to 500 towns in turn, `FIELD street` took 66 ms against 23, and a street's first key 96 against 38. With a million houses that had names of their own, on streets dealt to 100 towns, `FIELD number` took 105 ms against 44. Sending each town's streets together avoids it.
+
+Houses with the same names share them, so the server counts the houses that have each. That's only costly when there are millions of different names. Five million take 1.6 GB, of which the counts are 0.2, and dropping nine tenths of them takes 35 s. A drop also needs room to recount: with `STET_MEMORY=2000M` full of such houses, a twentieth of them could go in one update, and a fifth got `not_saved`.
+
 ## What's proved
 A destination *remains* if its town, street and house each have a spelling that begins with what was typed, and it's within any row that's picked.
 
@@ -159,10 +176,11 @@ The rules below share two gaps:
 - That a connection hands each request to its entry, and keeps that entry until the next, so that updates leave it alone.
 - That `OPEN` and an update are handed the latest map, including the one that was loaded at startup.
 - That a commit happens whole or not at all, and survives a crash once it's confirmed. The tests simulate crashes, power cuts, disk faults and races.
-- Time and memory. test/country.py runs the built server on five million destinations, at the limits on an update, and out of memory. test/memory.py restarts it when it's full, and test/update_time.py times mixtures of lines on a large town.
+- That a map is the same, down to the order of namesakes, however its updates were divided, and that it keeps just the house names that are in use.
+- Time and memory. test/country.py runs the built server on five million destinations, at the limits on an update, and out of memory. test/memory.py restarts it when it's full, and test/update_time.py times mixtures of lines on a large town. test/small_updates.py and test/update_runs.py compare its memory after many updates with that after a restart. slow/upkeep.py also compares its keys' times, and is run by hand.
 
 ## How it's built
 - **letters**, **spellings** and **label** turn names into what can be typed. The abbreviations are a table in spellings.stet.
-- **atlas** is one unchanging version of the map. **search** and **choices** look through it, **namesakes** finds a name to complete, **listing** makes the window's rows, and **entry** keeps a driver's place.
+- **atlas** is one unchanging version of the map, and **pool** has the labels that its houses share. **search** and **choices** look through the atlas, **namesakes** finds a name to complete, **listing** makes the window's rows, and **entry** keeps a driver's place.
 - **update** turns a supplier's changes into edits, and **state** saves them.
 - **talk** and **supplier** handle a connection, with **protocol** for requests and **screen** for replies.
