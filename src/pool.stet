@@ -74,6 +74,7 @@ pub fn Recount.pool(self) -> Pool {
 // The hashes are sorted, and are those under this node whose number of houses has changed.
 fn Recount.changed(self, node: Frozen<Node>, hashes: [u64], bit: u64) -> Frozen<Node> {
   require bit > 0  // Hashes that differ only in their last few bits fit in one leaf.
+  decreases bit
 
   if hashes.is_empty() { return node }
   if node is :leaf(uses) {
