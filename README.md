@@ -79,7 +79,7 @@ A name is found by its start, with or without abbreviations (Abbey Rd, Saint Alb
 - Like accents and apostrophes, the marks that nobody types are left out of spellings and of the order. They are ʿ, ʾ, ʹ and ʺ; Arabic U+0640, U+064B to U+065F and U+0670, even as part of a letter, so that إ is ا; and the nonspacing Hebrew marks from U+0591 to U+05C7. Other scripts keep their marks, and rows show names as written.
 - A name that would be left with nothing to type keeps those marks. Typing one alone gets `not_offered`, unless it's offered.
 - Geresh (U+05F3) and gershayim (U+05F4) count as apostrophes, so they're always left out, and refused when typed. So is a middle dot when the knob's character before it is l, as in Paral·lel, ŀ and Ŀ. Any other middle dot is a space.
-- Whatever Unicode classes as a number is part of its word. One that has no plainer form, such as ፬ or ❶, is offered and typed as itself, so 4 doesn't find ፬.
+- A character that Unicode classes as a number and that has no plainer form, such as ፬ or ❶, is part of its word. It's offered and typed as itself, so 4 doesn't find ፬.
 - A run of raised digits has a space before it, as a fraction has. So 12² is spelled and sorted as `12 2`, and 12¹⁰ as `12 10`.
 
 ### Updating the map
@@ -120,7 +120,7 @@ These runs had five million destinations, unless they say otherwise. Each figure
 
 Two kinds of run can go over those bounds, whatever the size of their updates. A street stays where it was first put in memory, since packing the streets together again would take a second copy of the map.
 - **Dropping most of the map, from all over it.** With nine streets in ten dropped, the server held 136 MB, against 37 after a restart. With seven in ten it held 152 against 69, which is within the bound. Later updates reuse the gaps, and sending the remaining streets again brought the 136 MB down to 55.
-- **Sending each town's streets scattered among other towns'** can slow the keys that come before any town. With 200,000 numbered streets dealt to 500 towns in turn, `FIELD street` took 66 ms against 23, and a street's first key 96 against 38. With a million houses that had names of their own, on streets dealt to 100 towns, `FIELD number` took 105 ms against 44. Sending each town's streets together avoids it.
+- **Sending each town's streets scattered among other towns'** can slow the keys that come before any town. With 200,000 numbered streets dealt to 500 towns in turn, `FIELD street` took 66 ms against 23, and a street's first key 96 against 38. With a million houses that had names of their own, on streets dealt to 100 towns, `FIELD number` took 105 ms against 44. With each town's streets sent together, it took 41 against 40.
 
 Houses with the same names share them, so the server counts the houses that have each. That's only costly when there are millions of different names. Five million take 1.6 GB, of which the counts are 0.2, and dropping nine tenths of them takes 35 s. A drop also needs room to recount: with `STET_MEMORY=2000M` full of such houses, a twentieth of them could go in one update, and a fifth got `not_saved`.
 
