@@ -26,12 +26,13 @@ def stop_server(server):
 
 
 def megabytes_at_rest(server):
-    """Returns the memory that the server holds, once it has stopped giving any back."""
+    """Returns the memory that the server holds, once it has given none back for 8 s. It keeps
+    what it has freed for about 2 s."""
     readings = []
-    while len(readings) < 10 or readings[-10] - readings[-1] > 1:
+    while len(readings) < 17 or readings[-17] - readings[-1] > 1:
         with open(f"/proc/{server.pid}/statm") as pages:
             readings.append(int(pages.read().split()[1]) * os.sysconf("SC_PAGE_SIZE") // 10**6)
-        time.sleep(0.3)
+        time.sleep(0.5)
     return readings[-1]
 
 

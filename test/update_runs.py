@@ -1,9 +1,11 @@
 #!/usr/bin/env python3
 """Draws runs of updates of several kinds. Each has to leave the built server with the screens that
 it has after a restart, in at most twice the memory, plus 30 MB."""
+import os
 import random
-import shutil
+from concurrent.futures import ProcessPoolExecutor
 
+import harness
 from harness import Client, line_of, megabytes_at_rest, start_server, stop_server
 
 TURNS = 250
@@ -74,7 +76,10 @@ def screens():
     return [display.send(line) for line in ["OPEN 100", "FIELD number", "TYPE 1", "LIST streets"]]
 
 
-def is_within_bound(run):
+def is_within_bound(run, port, folder):
+    harness.PORT = port
+    os.mkdir(folder)
+    os.chdir(folder)
     server = start_server()
     try:
         supplier = Client()
@@ -90,7 +95,6 @@ def is_within_bound(run):
     finally:
         server.kill()
         server.wait()
-        shutil.rmtree("data")
     print(f"{run.__name__}: {served} MB, and {restarted} MB after a restart", flush=True)
     return served <= 2 * restarted + 30
 
@@ -102,8 +106,13 @@ def main():
         numbers_that_leave_and_return_during_updates,
         names_that_leave_in_each_way,
     ]
-    too_large = [run.__name__ for run in runs if not is_within_bound(run)]
+    ports = range(harness.PORT, harness.PORT + len(runs))
+    folders = [os.path.abspath(run.__name__) for run in runs]
+    with ProcessPoolExecutor(len(runs)) as pool:
+        verdicts = list(pool.map(is_within_bound, runs, ports, folders))
+    too_large = [run.__name__ for run, is_within in zip(runs, verdicts) if not is_within]
     assert not too_large, too_large
 
 
-main()
+if __name__ == "__main__":
+    main()
