@@ -114,9 +114,9 @@ These runs had five million destinations, unless they say otherwise. Each figure
 
 | Run | Memory | First key of a number | First key of a street |
 |-|-|-|-|
-| One street to an update | 167 MB, 174 | 189 ms, 159 | 91 ms, 65 |
-| 950 updates that each send 2,000 random streets again | 194 MB, 172 | 187 ms, 111 | 96 ms, 51 |
-| A million houses with names of their own, one town to an update | 324 MB, 322 | 85 ms, 66 | 21 ms, 16 |
+| One street to an update | 167 MB, 178 | 179 ms, 146 | 80 ms, 56 |
+| 950 updates that each send 2,000 random streets again | 192 MB, 175 | 223 ms, 169 | 94 ms, 77 |
+| A million houses with names of their own, one town to an update | 324 MB, 322 | 104 ms, 89 | 26 ms, 20 |
 
 Two kinds of run can go over those bounds, whatever the size of their updates. A street stays where it was first put in memory, since packing the streets together again would take a second copy of the map.
 - **Dropping most of the map, from all over it.** With nine streets in ten dropped, the server held 136 MB, against 37 after a restart. With seven in ten it held 152 against 69, which is within the bound. Later updates reuse the gaps, and sending the remaining streets again brought the 136 MB down to 55.
