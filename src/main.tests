@@ -8,9 +8,12 @@ import server/scenarios {
 import ./atlas { Id }
 import ./label { Name, Names }
 import ./screen { Screen, Typed }
+import ./search { Field }
 import ./update as changes { StreetData, TownData }
 
 with scenarios
+
+// ## Starting a server
 
 const token = "0123456789abcdef0123"
 
@@ -25,6 +28,16 @@ fn with_server_on(files: [(Str, [u8])], scenario: fn()) {
   )
 }
 
+// The scenario begins with these lines committed as version 1, and with no entry open.
+fn with_map(lines: [Text], scenario: fn()) {
+  with_server(() => {
+    expect update("setup", lines) == `{"version":1}`
+    scenario()
+  })
+}
+
+// ## Talking to it
+
 // Sends a line on the named connection, which stays open. Returns the reply, which is empty if
 // there wasn't one.
 fn send(connection: Str, line: Str) -> Text {
@@ -33,15 +46,36 @@ fn send(connection: Str, line: Str) -> Text {
 }
 
 // Sends a whole update without waiting for the replies, and returns the last of them.
-fn update(connection: Str, lines: [Str]) -> Text {
+fn update(connection: Str, lines: [Text]) -> Text {
+  body = lines.map(line => "{line}\n").join("")
   reply = write_bytes_until(
     connection,
-    "UPDATE {token}\n{lines.join("\n")}\nCOMMIT\n",
+    "UPDATE {token}\n{body}COMMIT\n",
     10s,
     so_far => so_far.bytes().contains("version"),
   )
   reply.bytes().utf8_lossy().lines().last() else ""
 }
+
+// Sends each key, and then types each character. They all have to be accepted, and it returns the
+// last screen.
+fn press(keys: [Text], then_type: Str = "", on: Str = "display") -> Screen {
+  lines = keys + then_type.chars.map(character => "TYPE {character}")
+  screens = lines.map(line => json.decode<Screen>(send(on, line)))
+  screens[screens.size - 1]
+}
+
+// Types the text in one field of a new entry.
+fn look_up(field: Field, text: Str) -> Screen {
+  press(["OPEN 9", "FIELD {field.name}"], then_type: text)
+}
+
+// The protocol has no request that just reads the screen, but scrolling by no rows does that.
+const read_screen = "SCROLL 0"
+
+fn current_screen() -> Screen { press([read_screen]) }
+
+// ## Maps, as the lines of an update
 
 const bath = `TOWN {"id":"bath","names":["Bath"]}`
 const york = `TOWN {"id":"york","names":["York","Jórvík"]}`
@@ -50,18 +84,41 @@ const circus = `STREET {"town":"bath","id":"1","names":["Circus"],"houses":[["1"
 const shambles =
   `STREET {"town":"york","id":"1","names":["Shambles"],"houses":[["1"],["35","Shrine"]]}`
 
-// Sends each line in turn, and returns the screen that the last one gets.
-fn screen_after(connection: Str, lines: [Str]) -> Screen {
-  screens = lines.map(line => json.decode<Screen>(send(connection, line)))
-  screens[screens.size - 1]
+const bath_and_york: List<Text> = [bath, york, circus, shambles]
+
+fn street_line(town: Str, id: Int, name: Str, numbers: [Str] = ["1"]) -> Text {
+  street = StreetData {
+    town: Id(town),
+    id: Id("{id}"),
+    names: [Name(name)],
+    houses: numbers.map(number => Names([Name(number)])),
+  }
+
+  "STREET {json.encode(street)}"
 }
 
-fn with_map(scenario: fn()) {
-  with_server(() => {
-    expect update("setup", [bath, york, circus, shambles]) == `{"version":1}`
-    scenario()
-  })
+// Each town has one street, with one house.
+fn towns_named(names: [Str]) -> List<Text> {
+  var lines = List<Text>()
+  for id, name in names {
+    lines.push("TOWN {json.encode(TownData { id: Id("{id}"), names: [Name(name)] })}")
+    lines.push(street_line("{id}", 1, "Row"))
+  }
+
+  lines
 }
+
+// The streets are in Bath, and have one house each.
+fn streets_named(names: [Str]) -> List<Text> {
+  var lines: List<Text> = [bath]
+  for id, name in names { lines.push(street_line("bath", id, name)) }
+  lines
+}
+
+// The houses are in Bath's only street.
+fn houses_named(names: [Str]) -> List<Text> { [bath, street_line("bath", 1, "Row", names)] }
+
+// ## Connections
 
 test "a new server has an empty map" {
   with_server(() => {
@@ -97,14 +154,14 @@ test "a shutdown doesn't wait for an idle client" {
 // ## Lookups
 
 test "an address is entered from its number to its town, by alternate names" {
-  with_map(() => {
-    expect screen_after("display", ["OPEN 2", "FIELD number"]).next == "123s"
-    expect screen_after("display", ["TYPE s", "FIELD town"]).next == "jy"
+  with_map(bath_and_york, () => {
+    expect press(["OPEN 2", "FIELD number"]).next == "123s"
+    expect press(["TYPE s", "FIELD town"]).next == "jy"
     expect send("display", "TYPE J")
       == `{"version":1,"field":"town","typed":{"town":"j","street":"","number":"s"},"picked":[],`
         + `"next":"o","completion":"orvik$","count":1,"list":"houses","size":1,"top":0,`
         + `"rows":[{"town":"Jórvík","street":"Shambles","number":"Shrine","id":["york","1","35"]}]}`
-    expect screen_after("display", ["COMPLETE"]).typed.town == "jorvik$"
+    expect press(["COMPLETE"]).typed.town == "jorvik$"
   })
 }
 
@@ -114,10 +171,10 @@ test "whatever is offered can be sent back, and an odd name arrives as it was wr
     place = bath.replace(`"Bath"`, json.encode(Text(name)))
     expect update("supplier", [place, circus]) == `{"version":1}`
 
-    var shown = screen_after("display", ["OPEN 1"])
+    var shown = press(["OPEN 1"])
     while shown.next.char_list().last() is some(letter) {
       typed = "{shown.typed.town}{letter}"
-      shown = screen_after("display", ["TYPE {letter}"])
+      shown = press(["TYPE {letter}"])
       expect shown.typed.town == typed and shown.count == 3 and shown.rows[0].town == name
     }
 
@@ -126,74 +183,74 @@ test "whatever is offered can be sent back, and an odd name arrives as it was wr
 }
 
 test "backspace brings back the same screen, scrolled to the same place" {
-  with_map(() => {
-    before = screen_after("display", ["OPEN 2", "GOTO 3", "SCROLL -1"])
+  with_map(bath_and_york, () => {
+    before = press(["OPEN 2", "GOTO 3", "SCROLL -1"])
     expect before.top == 2 and before.rows.map(row => row.number) == ["12", "1"]
-    expect screen_after("display", ["TYPE b", "SCROLL 1", "FIELD street"]).count == 3
-    expect screen_after("display", ["BACK"]) == before
+    expect press(["TYPE b", "SCROLL 1", "FIELD street"]).count == 3
+    expect press(["BACK"]) == before
   })
 }
 
 test "GOTO counts from the top of the list, and SCROLL from the window" {
-  with_map(() => {
-    expect screen_after("display", ["OPEN 1", "SCROLL 2", "GOTO 1"]).top == 1
-    expect screen_after("display", ["SCROLL 2"]).top == 3
+  with_map(bath_and_york, () => {
+    expect press(["OPEN 1", "SCROLL 2", "GOTO 1"]).top == 1
+    expect press(["SCROLL 2"]).top == 3
   })
 }
 
 test "a key that's refused leaves the entry open, and as it was" {
-  with_map(() => {
+  with_map(bath_and_york, () => {
     expect send("display", "TYPE b") == `{"error":"no_entry"}`
-    before = screen_after("display", ["OPEN 2", "SCROLL 1"])
+    before = press(["OPEN 2", "SCROLL 1"])
     expect send("display", "TYPE q") == `{"error":"not_offered"}`
     expect send("display", "BACK") == `{"error":"nothing_to_undo"}`
     expect send("display", "COMPLETE") == `{"error":"nothing_to_complete"}`
     expect send("display", "OPEN 0") == `{"error":"bad_argument"}`
-    expect screen_after("display", ["SCROLL 0"]) == before
+    expect current_screen() == before
   })
 }
 
 test "an entry keeps its map through an update, and the next entry gets the new one" {
-  with_map(() => {
-    first = screen_after("display", ["OPEN 5"])
-    second = screen_after("display", ["TYPE b"])
+  with_map(bath_and_york, () => {
+    first = press(["OPEN 5"])
+    second = press(["TYPE b"])
     expect update("supplier", ["DROP_TOWN bath"]) == `{"version":2}`
-    expect screen_after("display", ["TYPE a"]).count == 3
-    expect screen_after("display", ["BACK"]) == second
-    expect screen_after("display", ["BACK"]) == first
+    expect press(["TYPE a"]).count == 3
+    expect press(["BACK"]) == second
+    expect press(["BACK"]) == first
 
-    fresh = screen_after("display", ["OPEN 5"])
+    fresh = press(["OPEN 5"])
     expect fresh.version == 2 and fresh.count == 2 and fresh.next == "jy"
   })
 }
 
 test "an entry outlasts an update on its own connection" {
-  with_map(() => {
-    before = screen_after("display", ["OPEN 5", "TYPE b"])
+  with_map(bath_and_york, () => {
+    before = press(["OPEN 5", "TYPE b"])
     expect update("display", ["DROP_TOWN bath"]) == `{"version":2}`
-    expect screen_after("display", ["SCROLL 0"]) == before
+    expect current_screen() == before
   })
 }
 
 test "an entry is kept through silence, for up to an hour" {
-  with_map(() => {
-    before = screen_after("display", ["OPEN 5", "TYPE b"])
+  with_map(bath_and_york, () => {
+    before = press(["OPEN 5", "TYPE b"])
     scenarios.wait(58m)
-    expect screen_after("display", ["SCROLL 0"]) == before
+    expect current_screen() == before
     scenarios.wait(62m)
     expect write_bytes("display", "", 1s).is_closed()
   })
 }
 
 test "displays that type while an update commits each see one whole version" {
-  with_map(() => {
+  with_map(bath_and_york, () => {
     (screens, reply) = simulate(
       only: [],
       () => tasks.all(
         () => tasks.map_index(
           3,
           i => ["OPEN 5", "FIELD number", "TYPE 1", "BACK"].map(
-            line => screen_after("display-{i}", [line])
+            line => press([line], on: "display-{i}")
           ),
         ),
         () => update("supplier", [
@@ -213,7 +270,7 @@ test "displays that type while an update commits each see one whole version" {
 
 // ## Lists and picks
 
-const namesakes = [
+const namesakes: List<Text> = [
   `TOWN {"id":"m","names":["München","Munich"]}`,
   `STREET {"town":"m","id":"1","names":["Hauptstraße"],"houses":[["1"],["2"],["12"]]}`,
   `STREET {"town":"m","id":"2","names":["Marienplatz"],"houses":[["1"],["8","Rathaus"]]}`,
@@ -227,31 +284,15 @@ const namesakes = [
   `STREET {"town":"n2","id":"2","names":["Bergweg"],"houses":[["5"],["7"]]}`,
 ]
 
-// The scenario begins with an entry of two rows.
-fn with_namesakes(scenario: fn()) {
-  with_server(() => {
-    expect update("setup", namesakes) == `{"version":1}`
-    _ = press(["OPEN 2"])
-    scenario()
-  })
-}
-
-fn press(lines: [Str]) -> Screen { screen_after("display", lines) }
-
-fn press_and_type(lines: [Str], text: Str) -> Screen {
-  var shown = press(lines)
-  for character in text.chars { shown = press(["TYPE {character}"]) }
-  shown
-}
-
 test "the window lists and scrolls by towns or by streets, each with its count" {
-  with_namesakes(() => {
-    first = press(["SCROLL 0"])
+  with_map(namesakes, () => {
+    first = press(["OPEN 2"])
+    expect current_screen() == first
     expect first.list == :houses and first.size == 11 and first.picked == []
 
     towns = press(["LIST towns"])
     expect towns.list == :towns and towns.size == 3 and towns.count == 11
-    expect send("display", "SCROLL 0").ends_with(
+    expect send("display", read_screen).ends_with(
       `"rows":[{"town":"München","id":["m"],"count":5},{"town":"Neustadt","id":["n1"],"count":3}]}`
     )
     expect press(["GOTO 9"]).top == 1
@@ -275,8 +316,8 @@ test "picking a town types the name that its row showed, and goes on to its stre
     ("mue", "muenchen$", "München"),
     ("muni", "munich$", "Munich"),
   )
-  with_namesakes(() => {
-    expect press_and_type(["LIST towns"], typed).rows.map(row => row.town) == [name]
+  with_map(namesakes, () => {
+    expect press(["OPEN 2", "LIST towns"], then_type: typed).rows.map(row => row.town) == [name]
     shown = press(["PICK 0"])
     expect shown.typed.town == whole and shown.picked == ["m"]
     expect shown.field == :street and shown.list == :streets
@@ -286,8 +327,8 @@ test "picking a town types the name that its row showed, and goes on to its stre
 }
 
 test "a pick leaves out a namesake, and undoing it brings back the list and the position" {
-  with_namesakes(() => {
-    before = press(["LIST towns", "SCROLL 1"])
+  with_map(namesakes, () => {
+    before = press(["OPEN 2", "LIST towns", "SCROLL 1"])
     shown = press(["PICK 2"])
     expect shown.picked == ["n2"] and shown.count == 3 and shown.completion == "bergweg$"
     expect send("display", "TYPE h") == `{"error":"not_offered"}`
@@ -296,8 +337,8 @@ test "a pick leaves out a namesake, and undoing it brings back the list and the 
 }
 
 test "a town, a street and a house are picked in turn, and each pick is one step" {
-  with_namesakes(() => {
-    before = press(["LIST towns"])
+  with_map(namesakes, () => {
+    before = press(["OPEN 2", "LIST towns"])
     street = press(["PICK 2", "COMPLETE", "PICK 1"])
     expect street.picked == ["n2", "2"] and street.next == "57"
     expect street.field == :number and street.list == :houses
@@ -317,8 +358,8 @@ test "a town, a street and a house are picked in turn, and each pick is one step
 }
 
 test "a number that was typed still applies once a street is picked" {
-  with_namesakes(() => {
-    streets = press(["FIELD number", "TYPE 1", "LIST streets"])
+  with_map(namesakes, () => {
+    streets = press(["OPEN 2", "FIELD number", "TYPE 1", "LIST streets"])
     expect streets.count == 4 and streets.size == 3
     expect streets.rows.map(row => row.street) == ["Hauptstraße", "Marienplatz"]
     expect streets.rows.map(row => row.count) == [2, 1]
@@ -331,37 +372,37 @@ test "a number that was typed still applies once a street is picked" {
 
 test "a picked street is spelled as it's written, unless it was typed another way" {
   (typed, whole) = each(("haupt", "hauptstr$"), ("hauptstra", "hauptstrasse$"))
-  with_namesakes(() => {
-    _ = press_and_type(["FIELD street"], typed)
+  with_map(namesakes, () => {
+    _ = press(["OPEN 2", "FIELD street"], then_type: typed)
     shown = press(["LIST streets", "PICK 1"])
     expect shown.picked == ["n1", "1"] and shown.typed.street == whole
   })
 }
 
 test "picking a house types all three fields" {
-  with_namesakes(() => {
-    shown = press(["FIELD number", "TYPE r", "PICK 0"])
+  with_map(namesakes, () => {
+    shown = press(["OPEN 2", "FIELD number", "TYPE r", "PICK 0"])
     expect shown.picked == ["m", "2", "8"]
     expect shown.typed == Typed { town: "munchen$", street: "marienplatz$", number: "rathaus$" }
   })
 }
 
 test "a list or a pick that's refused changes nothing, and keeps the connection" {
-  with_namesakes(() => {
-    before = press(["LIST towns"])
+  with_map(namesakes, () => {
+    before = press(["OPEN 2", "LIST towns"])
     for line in ["PICK 3", "PICK -1"] { expect send("display", line) == `{"error":"no_such_row"}` }
     for line in ["PICK", "PICK x", "LIST", "LIST town"] {
       expect send("display", line) == `{"error":"bad_argument"}`
     }
 
-    expect press(["SCROLL 0"]) == before
+    expect current_screen() == before
     for line in ["LIST towns", "PICK 0"] { expect send("other", line) == `{"error":"no_entry"}` }
   })
 }
 
 test "a town that an update drops can still be picked in an entry that had begun" {
-  with_namesakes(() => {
-    _ = press(["LIST towns"])
+  with_map(namesakes, () => {
+    _ = press(["OPEN 2", "LIST towns"])
     expect update("supplier", ["DROP_TOWN n1"]) == `{"version":2}`
     shown = press(["PICK 1"])
     expect shown.picked == ["n1"] and shown.count == 3 and shown.next == "ah" and shown.version == 1
@@ -374,7 +415,7 @@ test "a town that an update drops can still be picked in an entry that had begun
 
 // ## Completing a name
 
-const spelled_several_ways = [
+const spelled_several_ways: List<Text> = [
   `TOWN {"id":"m","names":["München","Munich"]}`,
   `STREET {"town":"m","id":"1","names":["Hauptstraße"],"houses":[["1"],["2"],["12"]]}`,
   `STREET {"town":"m","id":"2","names":["Marienpl."],"houses":[["8","Rathaus"]]}`,
@@ -385,16 +426,9 @@ const spelled_several_ways = [
   `STREET {"town":"s","id":"1","names":["Abbey Road"],"houses":[["5"]]}`,
 ]
 
-fn with_several_spellings(scenario: fn()) {
-  with_server(() => {
-    expect update("setup", spelled_several_ways) == `{"version":1}`
-    scenario()
-  })
-}
-
 test "completing a town is one step, and isn't a pick" {
-  with_several_spellings(() => {
-    offer = press_and_type(["OPEN 2"], "m")
+  with_map(spelled_several_ways, () => {
+    offer = press(["OPEN 2"], then_type: "m")
     expect offer.next == "u" and offer.completion == "unchen$"
 
     before = press(["SCROLL 1"])
@@ -404,12 +438,12 @@ test "completing a town is one step, and isn't a pick" {
     expect shown.field == :town and shown.list == :houses
     expect send("display", "COMPLETE") == `{"error":"nothing_to_complete"}`
     expect press(["BACK"]) == before
-    expect press_and_type(["SCROLL 0"], "unchen$") == shown
+    expect press([], then_type: "unchen$") == shown
   })
 }
 
 test "a town is completed in the spelling that was begun, and the others are still offered" {
-  with_several_spellings(() => {
+  with_map(spelled_several_ways, () => {
     for (typed, next, completion) in [
       ("mu", "en", "nchen$"),
       ("mue", "n", "nchen$"),
@@ -418,31 +452,31 @@ test "a town is completed in the spelling that was begun, and the others are sti
       ("s", "at", "t albans$"),
       ("sa", "in", "int albans$"),
     ] {
-      shown = press_and_type(["OPEN 2"], typed)
+      shown = press(["OPEN 2"], then_type: typed)
       expect shown.next == next and shown.completion == completion
     }
   })
 }
 
 test "the only street that's left is completed past its abbreviation" {
-  with_several_spellings(() => {
+  with_map(spelled_several_ways, () => {
     expect press(["OPEN 2", "TYPE s", "FIELD street"]).completion == "abbey road$"
-    shown = press_and_type(["SCROLL 0"], "abbey r")
+    shown = press([], then_type: "abbey r")
     expect shown.next == "do" and shown.completion == "oad$"
   })
 }
 
 test "streets that differ only in spelling are completed as the first is written" {
-  with_several_spellings(() => {
-    shown = press_and_type(["OPEN 2", "FIELD street"], "h")
+  with_map(spelled_several_ways, () => {
+    shown = press(["OPEN 2", "FIELD street"], then_type: "h")
     expect shown.count == 6 and shown.completion == "aupt"
-    expect press_and_type(["SCROLL 0"], "aupts").completion == "trasse$"
-    expect press_and_type(["OPEN 2", "TYPE n", "FIELD street"], "haupts").completion == "tr$"
+    expect press([], then_type: "aupts").completion == "trasse$"
+    expect press(["OPEN 2", "TYPE n", "FIELD street"], then_type: "haupts").completion == "tr$"
   })
 }
 
 test "completing a street keeps the pick, the field and the list" {
-  with_several_spellings(() => {
+  with_map(spelled_several_ways, () => {
     expect press(["OPEN 2", "LIST towns", "PICK 0", "TYPE h"]).completion == "auptstrasse$"
     shown = press(["COMPLETE"])
     expect shown.typed == Typed { town: "munchen$", street: "hauptstrasse$", number: "" }
@@ -452,7 +486,7 @@ test "completing a street keeps the pick, the field and the list" {
 }
 
 test "the only house that's left is completed by either of its names" {
-  with_several_spellings(() => {
+  with_map(spelled_several_ways, () => {
     shown = press(["OPEN 2", "LIST streets", "PICK 1"])
     expect shown.next == "8r" and shown.completion == "8$"
     expect press(["TYPE r"]).completion == "athaus$"
@@ -460,7 +494,7 @@ test "the only house that's left is completed by either of its names" {
 }
 
 test "house 1 isn't completed while house 12 remains" {
-  with_several_spellings(() => {
+  with_map(spelled_several_ways, () => {
     shown = press(["OPEN 2", "LIST streets", "PICK 0", "TYPE 1"])
     expect shown.next == "$2" and shown.completion == ""
     expect send("display", "COMPLETE") == `{"error":"nothing_to_complete"}`
@@ -468,9 +502,8 @@ test "house 1 isn't completed while house 12 remains" {
 }
 
 test "Marienpl. isn't completed to its end while that would lose Marienplatz" {
-  with_server(() => {
-    expect put_streets(["Marienpl.", "Marienplatz"]) == `{"version":1}`
-    expect screen_for("street", "m").completion == "arienpl"
+  with_map(streets_named(["Marienpl.", "Marienplatz"]), () => {
+    expect look_up(:street, "m").completion == "arienpl"
     shown = press(["COMPLETE"])
     expect shown.count == 2 and shown.next == "$a" and shown.completion == ""
     expect press(["TYPE a"]).completion == "tz$"
@@ -479,107 +512,68 @@ test "Marienpl. isn't completed to its end while that would lose Marienplatz" {
 
 // ## Spellings
 
-fn street_line(town: Str, id: Int, name: Str, numbers: [Str] = ["1"]) -> Text {
-  street = StreetData {
-    town: Id(town),
-    id: Id("{id}"),
-    names: [Name(name)],
-    houses: numbers.map(number => Names([Name(number)])),
-  }
-
-  "STREET {json.encode(street)}"
-}
-
-// Puts these streets in Bath, with one house each, and returns the reply.
-fn put_streets(names: [Str]) -> Text {
-  var lines: List<Text> = [bath]
-  for id, name in names { lines.push(street_line("bath", id, name)) }
-  update("supplier", [lines.join("\n")])
-}
-
-// Puts these towns on the map, each with a street of one house, and returns the reply.
-fn put_towns(names: [Str]) -> Text {
-  var lines = List<Text>()
-  for id, name in names {
-    lines.push("TOWN {json.encode(TownData { id: Id("{id}"), names: [Name(name)] })}")
-    lines.push(street_line("{id}", 1, "Row"))
-  }
-
-  update("supplier", [lines.join("\n")])
-}
-
-// Types the text in one field of a new entry.
-fn screen_for(field: Str, text: Str) -> Screen { press_and_type(["OPEN 9", "FIELD {field}"], text) }
-
 test "Marienpl. is found as Marienplatz, and Karlsplatz still completes in one go" {
-  with_server(() => {
-    expect put_streets(["Marienpl.", "Karlsplatz"]) == `{"version":1}`
-    short = screen_for("street", "marienpl")
+  with_map(streets_named(["Marienpl.", "Karlsplatz"]), () => {
+    short = look_up(:street, "marienpl")
     expect short.next == "$a" and short.count == 1
-    long = screen_for("street", "marienplatz$")
+    long = look_up(:street, "marienplatz$")
     expect long.count == 1 and long.rows[0].street == "Marienpl."
-    expect screen_for("street", "k").completion == "arlsplatz$"
+    expect look_up(:street, "k").completion == "arlsplatz$"
   })
 }
 
 test "Pl. and Platz stand for each other at the start of a name" {
-  with_server(() => {
-    expect put_streets(["Pl. der Einheit", "Platz der Republik"]) == `{"version":1}`
+  with_map(streets_named(["Pl. der Einheit", "Platz der Republik"]), () => {
     for typed in ["platz der ", "pl der "] {
-      shown = screen_for("street", typed)
+      shown = look_up(:street, typed)
       expect shown.next == "er" and shown.count == 2
     }
   })
 }
 
 test "the marks of a transliteration aren't typed" {
-  with_server(() => {
-    expect put_towns(["Taʿizz", "Ṣanʿāʾ", "Permʹ"]) == `{"version":1}`
-    shown = screen_for("town", "ta")
+  with_map(towns_named(["Taʿizz", "Ṣanʿāʾ", "Permʹ"]), () => {
+    shown = look_up(:town, "ta")
     expect shown.completion == "izz$" and shown.rows[0].town == "Taʿizz"
     expect send("display", "TYPE ʿ") == `{"error":"not_offered"}`
-    expect screen_for("town", "s").completion == "ana$"
-    expect screen_for("town", "perm").next == "$"
+    expect look_up(:town, "s").completion == "ana$"
+    expect look_up(:town, "perm").next == "$"
   })
 }
 
 test "Arabic and Hebrew vowel marks aren't typed, and Hindi's are" {
-  with_server(() => {
-    expect put_towns(["مَكَّة", "إربد", "חֵיפָה", "दिल्ली"]) == `{"version":1}`
-    expect screen_for("town", "\u{645}").next == "\u{643}"
+  with_map(towns_named(["مَكَّة", "إربد", "חֵיפָה", "दिल्ली"]), () => {
+    expect look_up(:town, "\u{645}").next == "\u{643}"
     for alef in ["\u{627}", "\u{625}"] {
-      shown = screen_for("town", alef)
+      shown = look_up(:town, alef)
       expect shown.typed.town == "\u{627}" and shown.next == "\u{631}"
     }
 
-    expect screen_for("town", "\u{5d7}").next == "\u{5d9}"
-    expect screen_for("town", "\u{926}").next == "\u{93f}"
+    expect look_up(:town, "\u{5d7}").next == "\u{5d9}"
+    expect look_up(:town, "\u{926}").next == "\u{93f}"
   })
 }
 
 test "house 12² is listed after 12, and isn't taken for 122" {
-  with_server(() => {
-    row = street_line("bath", 1, "Row", ["122", "13", "12¹⁰", "12²", "12"])
-    expect update("supplier", [bath, row]) == `{"version":1}`
-    listed = screen_for("number", "").rows.map(each => each.number)
+  with_map(houses_named(["122", "13", "12¹⁰", "12²", "12"]), () => {
+    listed = look_up(:number, "").rows.map(each => each.number)
     expect listed == ["12", "12²", "12¹⁰", "13", "122"]
-    expect screen_for("number", "122$").count == 1
+    expect look_up(:number, "122$").count == 1
 
-    twelve = screen_for("number", "12")
+    twelve = look_up(:number, "12")
     expect twelve.next == " $2" and twelve.count == 4
-    raised = screen_after("display", ["TYPE ²"])
+    raised = press(["TYPE ²"])
     expect raised.typed.number == "12 2" and raised.count == 1
-    expect screen_after("display", ["BACK"]) == twelve
+    expect press(["BACK"]) == twelve
   })
 }
 
 test "typing a street's full stop doesn't rule that street out" {
-  with_server(() => {
-    expect put_streets(["Hauptstr.", "Hauptstr. Nord"]) == `{"version":1}`
-    before = screen_for("street", "Hauptstr")
+  with_map(streets_named(["Hauptstr.", "Hauptstr. Nord"]), () => {
+    before = look_up(:street, "Hauptstr")
     expect before.typed.street == "hauptstr" and before.next == " $a" and before.count == 2
     expect send("display", "TYPE .") == `{"error":"not_offered"}`
-    expect press(["SCROLL 0"]) == before
+    expect current_screen() == before
 
     expect press(["TYPE $"]).rows.map(row => row.street) == ["Hauptstr."]
     for gap in [" ", "-"] {
@@ -590,43 +584,38 @@ test "typing a street's full stop doesn't rule that street out" {
 }
 
 test "a town's closing bracket is refused, and a full stop where no name ends is a space" {
-  with_server(() => {
-    expect put_towns(["St. Albans", "Halle (Saale)", "Halle (Saale) Süd"]) == `{"version":1}`
-    shown = screen_for("town", "St.")
+  with_map(towns_named(["St. Albans", "Halle (Saale)", "Halle (Saale) Süd"]), () => {
+    shown = look_up(:town, "St.")
     expect shown.typed.town == "st " and shown.completion == "albans$"
 
-    _ = screen_for("town", "halle saale")
+    _ = look_up(:town, "halle saale")
     expect send("display", "TYPE )") == `{"error":"not_offered"}`
-    expect press(["SCROLL 0"]).count == 2
+    expect current_screen().count == 2
   })
 }
 
 test "a full stop in a house number is a space, even where a number ends" {
-  with_server(() => {
-    row = street_line("bath", 1, "Row", ["12", "12.1", "121"])
-    expect update("supplier", [bath, row]) == `{"version":1}`
-    shown = screen_for("number", "12.")
+  with_map(houses_named(["12", "12.1", "121"]), () => {
+    shown = look_up(:number, "12.")
     expect shown.typed.number == "12 " and shown.count == 1 and shown.completion == "1$"
   })
 }
 
 test "a geresh or gershayim is left out of a name, as an apostrophe is" {
-  with_server(() => {
-    expect put_streets(["ז׳בוטינסקי", "ז'בוטינסקי", "רמב\u{05f4}ם"]) == `{"version":1}`
-    shown = screen_for("street", "\u{5d6}")
+  with_map(streets_named(["ז׳בוטינסקי", "ז'בוטינסקי", "רמב\u{05f4}ם"]), () => {
+    shown = look_up(:street, "\u{5d6}")
     expect shown.next == "\u{5d1}" and shown.count == 2
     expect send("display", "TYPE \u{5f3}") == `{"error":"not_offered"}`
-    expect screen_for("street", "\u{5e8}\u{5de}\u{5d1}").next == "\u{5dd}"
+    expect look_up(:street, "\u{5e8}\u{5de}\u{5d1}").next == "\u{5dd}"
   })
 }
 
 test "a middle dot is left out after an l, and is a space elsewhere" {
-  with_server(() => {
-    expect put_streets(["Paral·lel", "Para\u{140}lel", "Nord·Est"]) == `{"version":1}`
-    shown = screen_for("street", "paral")
+  with_map(streets_named(["Paral·lel", "Para\u{140}lel", "Nord·Est"]), () => {
+    shown = look_up(:street, "paral")
     expect shown.next == "l" and shown.completion == "lel$" and shown.count == 2
     expect send("display", "TYPE ·") == `{"error":"not_offered"}`
-    expect screen_for("street", "nord").completion == " est$"
+    expect look_up(:street, "nord").completion == " est$"
   })
 }
 
@@ -634,9 +623,9 @@ test "towns, streets and houses are listed by the value of their Han numerals" {
   ginza = "一二三四五六七八".chars.map(numeral => "銀座{numeral}丁目")
   names = ginza.map(name => name[..]).reversed()
   with_server(() => {
-    expect put_towns(names) == `{"version":1}`
+    expect update("supplier", towns_named(names)) == `{"version":1}`
     expect press(["OPEN 8", "LIST towns"]).rows.map(row => row.town) == ginza
-    expect put_streets(names) == `{"version":2}`
+    expect update("supplier", streets_named(names)) == `{"version":2}`
     expect press(["OPEN 8", "LIST streets"]).rows.filter_map(row => row.street) == ginza
     expect update("supplier", [street_line("bath", 9, "Row", names)]) == `{"version":3}`
     expect press(["OPEN 8"]).rows.filter_map(row => row.number) == ginza
@@ -644,38 +633,33 @@ test "towns, streets and houses are listed by the value of their Han numerals" {
 }
 
 test "Han numerals are listed among digits, and are still typed as they're written" {
-  with_server(() => {
-    expect put_streets([
-      "北二十一条", "北十条", "北二二条", "北三条", "北9条", "北二条", "北十一条",
-    ]) == `{"version":1}`
-    expect screen_for("street", "").rows.filter_map(row => row.street)
+  names = ["北二十一条", "北十条", "北二二条", "北三条", "北9条", "北二条", "北十一条"]
+  with_map(streets_named(names), () => {
+    expect look_up(:street, "").rows.filter_map(row => row.street)
       == ["北二条", "北三条", "北9条", "北十条", "北十一条", "北二十一条", "北二二条"]
-    shown = screen_for("street", "北二")
+    shown = look_up(:street, "北二")
     expect shown.next == "二十条" and shown.count == 3
   })
 }
 
 test "an Ethiopic digit tells two streets apart, and can be a house's whole name" {
-  with_server(() => {
-    streets = [street_line("bath", 1, "፮ ኪሎ"), street_line("bath", 2, "፬ ኪሎ")]
-    expect update("supplier", [bath, streets[0], streets[1]]) == `{"version":1}`
-    both = screen_for("street", "")
+  with_map([bath, street_line("bath", 1, "፮ ኪሎ"), street_line("bath", 2, "፬ ኪሎ")], () => {
+    both = look_up(:street, "")
     expect both.next == "፬፮" and both.rows.map(row => row.id[1]) == ["2", "1"]
     expect send("display", "TYPE 4") == `{"error":"not_offered"}`
     four = press(["TYPE ፬"])
     expect four.count == 1 and four.completion == " ኪሎ$"
 
     expect update("supplier", [street_line("bath", 3, "Row", ["፩", "❶"])]) == `{"version":2}`
-    house = screen_for("number", "፩")
+    house = look_up(:number, "፩")
     expect house.count == 1 and house.completion == "$"
   })
 }
 
 test "a name with too many spellings commits, and is spelled as it's written" {
   (words, next) = each((10, " o"), (11, " "))
-  with_server(() => {
-    expect put_streets(["N ".repeat(words) + "Gardens"]) == `{"version":1}`
-    expect screen_for("street", "n").next == next
+  with_map(streets_named(["N ".repeat(words) + "Gardens"]), () => {
+    expect look_up(:street, "n").next == next
   })
 }
 
@@ -686,16 +670,16 @@ test "a map that an earlier build saved loads, can be typed, and can be sent aga
   norths = "N N N N N N N N N N Marienpl."
   squares = "Apl" + " Apl".repeat(49)
   with_server_on(earlier_map, () => {
-    shown = screen_for("street", "")
+    shown = look_up(:street, "")
     expect shown.version == 1 and shown.count == 3 and shown.next == "anʿ"
-    expect screen_for("street", "n").completion == " n n n n n n n n n marienpl$"
-    expect screen_for("street", "ʿ").completion == "$"
+    expect look_up(:street, "n").completion == " n n n n n n n n n marienpl$"
+    expect look_up(:street, "ʿ").completion == "$"
     for name in [norths[..], squares[..], "ʿ"] {
-      rows = screen_for("street", "{name.trim_suffix(".")}$").rows
+      rows = look_up(:street, "{name.trim_suffix(".")}$").rows
       expect rows.map(row => row.street) == [name]
     }
 
-    expect put_streets([norths, squares, "ʿ"]) == `{"version":2}`
+    expect update("supplier", streets_named([norths, squares, "ʿ"])) == `{"version":2}`
   })
 }
 
@@ -755,7 +739,7 @@ test "an update that has a name or a house that's refused changes nothing" {
 }
 
 test "after a sync fails, a supplier is told that its update may have been saved" {
-  with_map(() => {
+  with_map(bath_and_york, () => {
     set_disk_fault(:error)
     expect update("supplier", ["DROP_TOWN bath"]) == `{"error":"maybe_saved"}`
   })
@@ -796,16 +780,16 @@ test "whatever fails, an update happens whole or not at all, and a confirmed one
 // By now the atlas from startup has been let go, so only the store has one.
 fn check_later_update(replay: Str = "") {
   updated: List<List<Text>> = [["york", "1", "1"], ["york", "1", "36"]]
-  with_map(() => {
-    before = screen_after("display", ["OPEN 9"])
+  with_map(bath_and_york, () => {
+    before = press(["OPEN 9"])
     reply = simulate(replay: replay, () => update("supplier", [
       "DROP_TOWN bath",
       shambles.replace("35", "36"),
     ]))
-    still_open = send("display", "SCROLL 0")  // It's empty if the server went down.
+    still_open = send("display", read_screen)  // It's empty if the server went down.
     if not still_open.is_empty() { expect json.decode<Screen>(still_open) == before }
 
-    now = screen_after("later", ["OPEN 9"])
+    now = press(["OPEN 9"], on: "later")
     if now.version == 1 {
       expect now == before and reply != `{"version":2}`
     } else {
@@ -816,7 +800,7 @@ fn check_later_update(replay: Str = "") {
     // What a display has been shown is on disk, though a commit with no reply may have followed it.
     power_loss()
     start([])
-    last = screen_after("last", ["OPEN 9"])
+    last = press(["OPEN 9"], on: "last")
     if now.version == 1 and last.version == 2 and not reply.contains("error") {
       expect last.rows.map(row => row.id) == updated
     } else {
@@ -837,7 +821,7 @@ test "a commit stays whole if its supplier is cut off while the disk is slow" {
 }
 
 test "when a town is dropped as a street is added to it, the server can still restart" {
-  with_map(() => {
+  with_map(bath_and_york, () => {
     crescent = `STREET {"town":"bath","id":"2","names":["Crescent"],"houses":[["1"]]}`
     replies = simulate(
       only: [],
@@ -849,10 +833,10 @@ test "when a town is dropped as a street is added to it, the server can still re
     expect replies is (`{"version":3}`, `{"version":2}`)
       | (`{"version":2}`, `{"error":"no_such_town"}`)
 
-    before = screen_after("display", ["OPEN 9"])
+    before = press(["OPEN 9"])
     expect before.rows.map(row => row.town) == ["York", "York"]
     power_loss()
     start([])
-    expect screen_after("later", ["OPEN 9"]) == before
+    expect press(["OPEN 9"], on: "later") == before
   })
 }
