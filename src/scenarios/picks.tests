@@ -1,7 +1,7 @@
 // The three lists, and picking a row from one.
 import server/scenarios
 import ../screen { Typed }
-import ./helpers { current_screen, press, read_screen, send, update, with_map }
+import ./helpers { current_screen, look_up, press, read_screen, send, update, with_map }
 
 with scenarios
 
@@ -145,5 +145,22 @@ test "a town that an update drops can still be picked in an entry that had begun
     fresh = press(["OPEN 2", "LIST towns"])
     expect fresh.size == 2 and fresh.count == 8 and fresh.picked == []
     expect press(["PICK 1"]).picked == ["n2"]
+  })
+}
+
+test "two houses with the same names in another order are told apart by a pick" {
+  lines: List<Text> = [
+    `TOWN {"id":"t","names":["Bath"]}`,
+    `STREET {"town":"t","id":"1","names":["Row"],`
+      + `"houses":[["1","Rose Cottage"],["Rose Cottage","1"]]}`,
+  ]
+  with_map(lines, () => {
+    both = look_up(:number, "r")
+    expect both.count == 2 and both.completion == "ose cottage$"
+    expect both.rows.map(row => row.number) == ["Rose Cottage", "Rose Cottage"]
+    expect both.rows[0].id == ["t", "1", "1"] and both.rows[1].id == ["t", "1", "Rose Cottage"]
+
+    second = press(["PICK 1"])
+    expect second.picked == ["t", "1", "Rose Cottage"] and second.count == 1
   })
 }

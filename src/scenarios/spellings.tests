@@ -134,3 +134,42 @@ test "a name with too many spellings commits, and is spelled as it's written" {
     expect look_up(:street, "n").next == next
   })
 }
+
+test "a name's umlauts are all dropped or all written out, and its oe isn't taken for one" {
+  with_map(streets_named(["Mühlhäuser Weg", "Koelner Weg"]), () => {
+    dropped = look_up(:street, "muhlha")
+    expect dropped.next == "u" and dropped.completion == "user weg$"
+    expect send("display", "TYPE e") == `{"error":"not_offered"}`
+
+    written_out = look_up(:street, "muehlha")
+    expect written_out.next == "e" and written_out.completion == "euser weg$"
+
+    _ = look_up(:street, "Kö")
+    expect send("display", "TYPE l") == `{"error":"not_offered"}`
+  })
+}
+
+test "Cyrillic ї counts as accented, and can be typed as it's written" {
+  with_map(towns_named(["Миколаїв"]), () => {
+    expect look_up(:town, "м").completion == "икола\u{456}в$"
+    shown = look_up(:town, "Миколаїв$")
+    expect shown.typed.town == "микола\u{456}в$"
+    expect shown.rows.map(row => row.town) == ["Миколаїв"]
+  })
+}
+
+test "a lowered or circled digit joins the number before it, and a raised one doesn't" {
+  with_map(houses_named(["122", "12₂", "12②", "12²"]), () => {
+    twelve = look_up(:number, "12")
+    expect twelve.next == " 2" and twelve.count == 4
+    joined = look_up(:number, "122$")
+    expect joined.count == 3 and joined.rows.map(row => row.number) == ["122", "12₂", "12②"]
+  })
+}
+
+test "an ano teleia is a middle dot, and an Arabic mark's isolated form is a space" {
+  with_map(streets_named(["Paral\u{387}lel", "Nord\u{fe76}Est"]), () => {
+    expect look_up(:street, "paral").completion == "lel$"
+    expect look_up(:street, "nord").completion == " est$"
+  })
+}

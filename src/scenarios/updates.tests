@@ -1,12 +1,12 @@
-// Updating the map, through races, crashes and disk faults.
+// Updating the map: tokens, limits, races, crashes and disk faults.
 import json
 import tasks
 import server/scenarios { close, power_loss, set_disk_fault, start, write_bytes }
 import ../main
 import ../screen { Screen }
 import ./helpers {
-  bath, bath_and_york, circus, press, read_screen, send, shambles, token, update, with_map,
-  with_server, york,
+  bath, bath_and_york, circus, press, read_screen, send, shambles, street_line, token, update,
+  with_map, with_server, york,
 }
 
 with scenarios
@@ -40,6 +40,43 @@ test "with no tokens set, nobody may update the map" {
   scenarios.run(main.main, settings: ["--listen", "127.0.0.1:8090"], () => {
     expect send("stranger", "UPDATE ") == `{"error":"bad_token"}`
     expect update("supplier", [york]) == `{"error":"bad_token"}`
+  })
+}
+
+test "a token can have 249 bytes, and a longer one doesn't fit on a line" {
+  (longest, too_long) = ("a".repeat(249), "b".repeat(250))
+  tokens = "MAP_TOKENS=first:{longest},second:{too_long}"
+  scenarios.run(main.main, settings: ["--listen", "127.0.0.1:8090", tokens], () => {
+    expect send("first", "UPDATE {longest}") == `{"staged":0}`
+    expect send("second", "UPDATE {too_long}") == `{"error":"line_too_long"}`
+  })
+}
+
+// This takes an id and names that are over their limits, which a TownData can't hold.
+fn unchecked_town_line(id: Str, names: List<Text>) -> Text {
+  "TOWN {json.object().put("id", id).put("names", names).finish()}"
+}
+
+test "a town can have an id of 64 characters and 64 names of 200 bytes, and no more" {
+  (id, name) = ("x".repeat(64), "é".repeat(100))
+  over_a_limit = each(
+    unchecked_town_line(id + "x", [name]),
+    unchecked_town_line("y", [name + "e"]),
+    unchecked_town_line("y", List.filled(65, name)),
+  )
+  with_map([unchecked_town_line(id, List.filled(64, name))], () => {
+    expect update("supplier", [over_a_limit]) == `{"error":"bad_argument"}`
+    expect send("display", "STATUS") == `{"version":1,"towns":1}`
+  })
+}
+
+test "an update that drops its street's town can't be repeated, and an empty one gets a version" {
+  lines: List<Text> = [street_line("a", 1, "Row"), "DROP_TOWN a"]
+  with_map([`TOWN {"id":"a","names":["a"]}`], () => {
+    expect update("first", lines) == `{"version":2}`
+    expect update("again", lines) == `{"error":"no_such_town"}`
+    expect send("display", "STATUS") == `{"version":2,"towns":0}`
+    expect update("empty", []) == `{"version":3}`
   })
 }
 
