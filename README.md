@@ -177,7 +177,7 @@ The rules below share two gaps:
 - That `OPEN` and an update are handed the latest map, including the one that was loaded at startup.
 - That a commit happens whole or not at all, and survives a crash once it's confirmed. The tests simulate crashes, power cuts, disk faults and races.
 - That a map is the same, down to the order of namesakes, however its updates were divided, and that it keeps just the house names that are in use.
-- Time and memory. test/country.py runs the built server on five million destinations, at the limits on an update, and out of memory. test/memory.py restarts it when it's full, and test/update_time.py times mixtures of lines on a large town. test/small_updates.py and test/update_runs.py compare its memory after many updates with that after a restart. slow/upkeep.py also compares its keys' times, and is run by hand.
+- Time and memory. test/country.py runs the built server on five million destinations, at the limits on an update, and out of memory. test/restart_when_full.py restarts it when it's full, and test/update_time.py times mixtures of lines on a large town. test/small_updates.py and test/update_runs.py compare its memory after many updates with that after a restart. slow/upkeep.py also compares its keys' times, and is run by hand.
 
 ## How it's built
 - **letters**, **spellings** and **label** turn names into what can be typed. The abbreviations are a table in spellings.stet.

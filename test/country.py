@@ -2,12 +2,11 @@
 """Runs the built server on a country's worth of addresses, and on the largest lines and updates
 that it allows. It checks the answers, and prints the times."""
 import random
-import shutil
 import time
 from collections import Counter
 from concurrent.futures import ThreadPoolExecutor
 
-from harness import Client, line_of, start_server, stop_server, update
+from harness import Client, line_of, running_server
 
 TOWNS = 5_000
 STREETS = 200_000  # with 25 houses each, on average
@@ -51,13 +50,13 @@ def report(what, times):
     print(f"{what}: median {times[len(times) // 2] * 1e3:.1f} ms, worst {times[-1] * 1e3:.0f} ms")
 
 
-def enter_address(streets, seed):
+def enter_address(server, streets, seed):
     """Types a random address with its fields in a random order, and then undoes it all."""
     rng = random.Random(seed)
     index = rng.randrange(len(streets))
     town_id, town, street, size = streets[index]
     number = str(rng.randint(1, size))
-    display = Client()
+    display = Client(server)
     screen, history = display.send("OPEN 100"), []
     for field, name in rng.sample([("town", town), ("street", street), ("number", number)], 3):
         screen = display.send(f"FIELD {field}")
@@ -71,8 +70,8 @@ def enter_address(streets, seed):
     return display.times
 
 
-def check_whole_map(streets):
-    display = Client()
+def check_whole_map(server, streets):
+    display = Client(server)
     total = sum(size for *_, size in streets)
     assert display.send("OPEN 100")["count"] == total
     assert display.send(f"GOTO {total}")["top"] == total - 100
@@ -83,9 +82,9 @@ def check_whole_map(streets):
     report(f"keys that search all {total:,} destinations", display.times)
 
 
-def check_lists(streets):
+def check_lists(server, streets):
     """Picks the last row of each list, with a house number typed so that every house is searched."""
-    display = Client()
+    display = Client(server)
     found = [(str(town), str(i), "49") for i, (town, *_, size) in enumerate(streets) if size == 49]
     for parts, kind in enumerate(["towns", "streets", "houses"], 1):
         counts = Counter(destination[:parts] for destination in found)
@@ -102,9 +101,9 @@ def check_lists(streets):
     report("lists and picks that search all destinations", display.times)
 
 
-def check_completions(streets):
+def check_completions(server, streets):
     """Completes a house number and a street's name that are each found all over the map."""
-    display = Client()
+    display = Client(server)
     for field, typed, completion, count in [
         ("number", "49", "$", sum(size == 49 for *_, size in streets)),
         ("street", "talseest", "rasse$", sum(size for *_, name, size in streets if name == "Talseestraße")),
@@ -117,12 +116,12 @@ def check_completions(streets):
     report("keys that complete a name in many towns", display.times)
 
 
-def check_entry_during_update(lines):
-    display = Client()
+def check_entry_during_update(server, lines):
+    display = Client(server)
     before = [display.send(line) for line in ["OPEN 10", "TYPE a", "TYPE l"]][-1]
     display.times.clear()
     with ThreadPoolExecutor(1) as pool:
-        committed = pool.submit(update, lines)
+        committed = pool.submit(Client(server).update, lines)
         while not committed.done():
             assert display.send("SCROLL 0") == before
             time.sleep(0.02)
@@ -131,16 +130,16 @@ def check_entry_during_update(lines):
     report("keys during the largest update", display.times)
 
 
-def check_limits():
+def check_limits(server):
     names = [f"{i:02} {'N ' * 10}".ljust(200, "x") for i in range(64)]  # with 1,024 spellings each
     houses = [[str(number)] for number in range(100_000)]
     street = line_of("STREET", town="big", id="1", names=names, houses=houses).ljust(MAX_LINE)
-    assert "version" in update([line_of("TOWN", id="big", names=names), street])
-    assert update([street + " "]) == {"error": "line_too_long"}
+    assert "version" in Client(server).update([line_of("TOWN", id="big", names=names), street])
+    assert Client(server).update([street + " "]) == {"error": "line_too_long"}
     padded = line_of("TOWN", id="padded", names=["Padded"]).ljust(MAX_LINE)
-    assert update([padded] * 16 + ["DROP_TOWN big"]) == {"error": "update_too_large"}
+    assert Client(server).update([padded] * 16 + ["DROP_TOWN big"]) == {"error": "update_too_large"}
 
-    display = Client()
+    display = Client(server)
     for line in ["OPEN 100", "TYPE 6", "TYPE 3", "COMPLETE", "GOTO 100000"]:
         screen = display.send(line)
     assert screen["rows"][-1]["town"] == names[63] and screen["rows"][-1]["number"] == "99999"
@@ -152,57 +151,52 @@ def check_limits():
     report("keys on the largest street, with the most spellings", display.times)
 
     namesake = line_of("STREET", town="big", id="2", names=names[::-1], houses=[["1"]])
-    assert "version" in update([namesake])
+    assert "version" in Client(server).update([namesake])
     display.times.clear()
     for line in ["OPEN 100", "TYPE 0", "FIELD street", "COMPLETE"]:
         screen = display.send(line)
     assert screen["typed"]["street"] == names[0].lower() + "$" and screen["count"] == 100_001
     report("keys on two streets that both have the most spellings", display.times)
-    assert "version" in update(["DROP_TOWN big"])
+    assert "version" in Client(server).update(["DROP_TOWN big"])
 
 
-def check_full_memory(lines):
+def check_full_memory(server, lines):
     """Adds to the map until there's no room, which mustn't disturb an entry or stop a removal."""
-    assert update(lines[:TOWNS + 1_000]) == {"version": 1}
-    display = Client()
+    assert Client(server).update(lines[:TOWNS + 1_000]) == {"version": 1}
+    display = Client(server)
     before = display.send("OPEN 100")
-    replies = (update(lines[at:at + 1_000]) for at in range(TOWNS + 1_000, len(lines), 1_000))
+    batches = (lines[at:at + 1_000] for at in range(TOWNS + 1_000, len(lines), 1_000))
+    replies = (Client(server).update(batch) for batch in batches)
     assert next(reply for reply in replies if "error" in reply) == {"error": "not_saved"}
     assert display.send("SCROLL 0") == before
-    assert "version" in update(["DROP_TOWN 7"])
+    assert "version" in Client(server).update(["DROP_TOWN 7"])
 
 
 def main():
     lines, streets = make_country()
     updates = list(full_updates(lines))
-    server = start_server()
-    try:
+    with running_server() as server:
         began = time.monotonic()
         for version, batch in enumerate(updates, 1):
-            assert update(batch) == {"version": version}
+            assert Client(server).update(batch) == {"version": version}
         print(f"loading the map in {len(updates)} updates: {time.monotonic() - began:.1f} s")
-        check_whole_map(streets)
-        check_lists(streets)
-        check_completions(streets)
+        check_whole_map(server, streets)
+        check_lists(server, streets)
+        check_completions(server, streets)
         with ThreadPoolExecutor(4) as pool:
-            runs = pool.map(lambda seed: enter_address(streets, seed), range(12))
+            runs = pool.map(lambda seed: enter_address(server, streets, seed), range(12))
             report("keys from four displays at once", [each for run in runs for each in run])
-        check_entry_during_update(updates[0])
-        check_limits()
+        check_entry_during_update(server, updates[0])
+        check_limits(server)
 
-        stop_server(server)
+        server.stop()
         began = time.monotonic()
-        server = start_server()
+        server.start()
         print(f"restarting: {time.monotonic() - began:.1f} s")
-        check_whole_map(streets)
-        stop_server(server)
+        check_whole_map(server, streets)
 
-        shutil.rmtree("data")
-        server = start_server(STET_MEMORY="150M")
-        check_full_memory(lines)
-        stop_server(server)
-    finally:
-        server.kill()
+    with running_server(STET_MEMORY="150M") as server:
+        check_full_memory(server, lines)
 
 
 if __name__ == "__main__":

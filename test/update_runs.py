@@ -1,12 +1,10 @@
 #!/usr/bin/env python3
 """Draws runs of updates of several kinds. Each has to leave the built server with the screens that
-it has after a restart, in at most twice the memory, plus 30 MB."""
-import os
+it has after a restart, and within its bound on memory."""
 import random
 from concurrent.futures import ProcessPoolExecutor
 
-import harness
-from harness import Client, line_of, megabytes_at_rest, start_server, stop_server
+from harness import PORT, Client, compare_with_restart, line_of
 
 TURNS = 250
 STREETS = 10  # in a district
@@ -37,66 +35,52 @@ def unique_district(town, key):
 
 def commit_in_two(supplier, lines):
     cut = rng.randint(0, len(lines))
-    supplier.commit(lines[:cut])
-    supplier.commit(lines[cut:])
+    assert "version" in supplier.update(lines[:cut])
+    assert "version" in supplier.update(lines[cut:])
 
 
-def streets_added_and_sent_again(supplier):
+def streets_added_and_sent_again(_, supplier):
+    assert "version" in supplier.update([town("a")])
     for _ in range(TURNS):
         commit_in_two(supplier, usual_district(rng.randrange(10 * TURNS)))
 
 
-def updates_that_are_all_open_at_once(_):
-    suppliers = [Client() for _ in range(TURNS)]
-    for turn, supplier in enumerate(suppliers):
-        supplier.stage(usual_district(turn))
-    for supplier in rng.sample(suppliers, TURNS):
-        assert "version" in supplier.send("COMMIT")
-
-
-def numbers_that_leave_and_return_during_updates(supplier):
-    waiting = [Client() for _ in range(TURNS)]
+def updates_that_are_all_open_at_once(server, supplier):
+    assert "version" in supplier.update([town("a")])
+    waiting = [Client(server) for _ in range(TURNS)]
     for turn, other in enumerate(waiting):
-        supplier.commit([town("b"), *district("b", turn, range(HOUSES))])
-        other.stage(district("a", turn, range(HOUSES)))
-        supplier.commit(["DROP_TOWN b"])
+        assert "staged" in other.stage(usual_district(turn))
+    for other in rng.sample(waiting, TURNS):
+        assert "version" in other.send("COMMIT")
+
+
+def numbers_that_leave_and_return_during_updates(server, supplier):
+    assert "version" in supplier.update([town("a")])
+    waiting = [Client(server) for _ in range(TURNS)]
+    for turn, other in enumerate(waiting):
+        assert "version" in supplier.update([town("b"), *district("b", turn, range(HOUSES))])
+        assert "staged" in other.stage(district("a", turn, range(HOUSES)))
+        assert "version" in supplier.update(["DROP_TOWN b"])
     for other in waiting:
         assert "version" in other.send("COMMIT")
 
 
-def names_that_leave_in_each_way(supplier):
+def names_that_leave_in_each_way(_, supplier):
+    assert "version" in supplier.update([town("a")])
     for _ in range(TURNS):
         lines = unique_district("a", "replaced") + unique_district("a", "dropped")
         lines += [town("b"), *unique_district("b", "any"), "DROP_TOWN b"]
         commit_in_two(supplier, lines + [f"DROP_STREET a dropped/{n}" for n in range(STREETS)])
 
 
-def screens():
-    display = Client()
+def screens(display):
     return [display.send(line) for line in ["OPEN 100", "FIELD number", "TYPE 1", "LIST streets"]]
 
 
-def is_within_bound(run, port, folder):
-    harness.PORT = port
-    os.mkdir(folder)
-    os.chdir(folder)
-    server = start_server()
-    try:
-        supplier = Client()
-        supplier.commit([town("a")])
-        run(supplier)
-        served, shown = megabytes_at_rest(server), screens()
-        stop_server(server)
-
-        server = start_server()
-        restarted = megabytes_at_rest(server)
-        assert screens() == shown
-        stop_server(server)
-    finally:
-        server.kill()
-        server.wait()
-    print(f"{run.__name__}: {served} MB, and {restarted} MB after a restart", flush=True)
-    return served <= 2 * restarted + 30
+def is_within_bound(run, port):
+    compared = compare_with_restart(run, screens, port)
+    assert compared.after == compared.before
+    return compared.is_memory_within_bound
 
 
 def main():
@@ -106,10 +90,9 @@ def main():
         numbers_that_leave_and_return_during_updates,
         names_that_leave_in_each_way,
     ]
-    ports = range(harness.PORT, harness.PORT + len(runs))
-    folders = [os.path.abspath(run.__name__) for run in runs]
+    ports = range(PORT, PORT + len(runs))
     with ProcessPoolExecutor(len(runs)) as pool:
-        verdicts = list(pool.map(is_within_bound, runs, ports, folders))
+        verdicts = list(pool.map(is_within_bound, runs, ports))
     too_large = [run.__name__ for run, is_within in zip(runs, verdicts) if not is_within]
     assert not too_large, too_large
 

@@ -4,7 +4,7 @@ the kinds of line are mixed."""
 import itertools
 import time
 
-from harness import line_of, start_server, stop_server, update
+from harness import Client, line_of, running_server
 
 STREETS = 20_000
 
@@ -29,26 +29,22 @@ KINDS = {
 }
 
 
-def seconds_for(lines):
+def seconds_for(server, lines):
     began = time.monotonic()
-    assert "version" in update(lines)
+    assert "version" in Client(server).update(lines)
     return time.monotonic() - began
 
 
 def main():
     reset = ["DROP_TOWN large", town("large"), *(street("large", n) for n in range(STREETS))]
     slow = []
-    server = start_server()
-    try:
+    with running_server() as server:
         for pair in itertools.combinations(KINDS, 2):
-            limit = 10 * seconds_for(reset) + 2
+            limit = 10 * seconds_for(server, reset) + 2
             lines = [line for n in range(STREETS) for kind in pair for line in KINDS[kind](n)]
-            seconds = seconds_for(lines)
+            seconds = seconds_for(server, lines)
             if seconds > limit:
                 slow.append(f"{' and '.join(pair)}: {seconds:.1f} s is over {limit:.1f} s")
-        stop_server(server)
-    finally:
-        server.kill()
     assert not slow, "\n".join(slow)
 
 

@@ -2,9 +2,8 @@
 """Fills the built server's memory with maps of several shapes, and checks that a restart leaves
 the room that there was before it."""
 import itertools
-import shutil
 
-from harness import line_of, start_server, stop_server, update
+from harness import Client, line_of, running_server
 
 MEMORY = "170M"
 
@@ -33,32 +32,22 @@ def town(shape, number):
     return lines
 
 
-def commit(lines):
-    reply = update(lines)
-    assert "version" in reply, reply
-
-
 def check_restart(shape):
-    server = start_server(STET_MEMORY=MEMORY)
-    try:
+    with running_server(STET_MEMORY=MEMORY) as server:
         for towns in itertools.count():
-            reply = update(town(shape, towns))
+            reply = Client(server).update(town(shape, towns))
             if "error" in reply:
                 break
         assert reply == {"error": "not_saved"}
-        stop_server(server)
+        server.stop()
 
         # Dropping a fifth of the map makes room to put back three quarters of that. So the map has
         # grown by less than 5%, and the atlas from startup has been let go.
-        server = start_server(STET_MEMORY=MEMORY)
-        commit([f"DROP_TOWN {number}" for number in range(towns * 20 // 100)])
-        for number in range(towns * 15 // 100):
-            commit(town(shape, number))
-        stop_server(server)
-    finally:
-        server.kill()
-        server.wait()
-        shutil.rmtree("data")
+        server.start()
+        drop = [f"DROP_TOWN {number}" for number in range(towns * 20 // 100)]
+        for lines in [drop, *(town(shape, number) for number in range(towns * 15 // 100))]:
+            reply = Client(server).update(lines)
+            assert "version" in reply, reply
 
 
 def main():
