@@ -1,24 +1,16 @@
 // What one town, street or house is called, and every way to type that.
-import unicode
-import xxh
 import ./letters
 import ./rejection { Rejection }
 import ./spellings
+import ./order
 
-const max_name_size = 200  // in bytes
+const max_name_size = 200  // in bytes. `order.length_width` relies on this limit.
 const max_names = 64
-const han_numerals = ['一', '二', '三', '四', '五', '六', '七', '八', '九', '十']  // 1 to 10
 
 pub type Name = Text where it.size <= max_name_size
 
 // The main name comes first, and then any alternates.
 pub type Names = List<Name> where 1 <= it.size <= max_names
-
-pub fn hash_of(names: Names) -> u64 {
-  var hash: u64 = 0
-  for name in names { hash = xxh.xxh64(name, seed: hash) }
-  hash
-}
 
 // One way to type the name that's at position `name` in a label's names.
 pub data Spelling { letters: Letters, name: Size }
@@ -120,7 +112,7 @@ fn spell(names: Names, spellings_of: fn(Str) -> List<Text>) -> Label {
   }
 
   found.shrink_to_fit()
-  Label { names, spellings: found, sort_key: sort_key(names[0]) }
+  Label { names, spellings: found, sort_key: order.sort_key(names[0]) }
 }
 
 proof fn same_characters_are_the_same_text(a: Str, b: Str) {
@@ -137,39 +129,6 @@ fn letters_of(text: Str) -> Letters {
   var made = text.char_list() + [letters.end_mark]
   made.shrink_to_fit()
   Letters(made)
-}
-
-// Writes each number in ASCII with no leading zeros, after its length, so that house 9 comes before
-// house 10.
-fn sort_key(name: Str) -> Text {
-  var key = ""
-  plain = letters.fold_name(name).char_list()
-  for run in plain.chunks_by(letter => (unicode.is_digit(letter), han_numerals.has(letter))) {
-    if digits_of(run) is some(digits) {
-      significant = digits[(digits.find_where(digit => digit > 0) else digits.size)..]
-      key.add(significant.size.zero_pad(3))
-      for digit in significant { key.add_int(digit) }
-    } else {
-      for letter in run { key.push_char(letter) }
-    }
-  }
-
-  key.shrink_to_fit()
-  key
-}
-
-// Returns the decimal digits of a run that's a number. Han numerals are one only if they write 1 to
-// 99 in the usual way.
-fn digits_of(run: [Char]) -> List<Int>? {
-  if unicode.is_digit(run[0]) { return run.filter_map(digit => unicode.digit_value(digit)) }
-  match run.filter_map(letter => (try han_numerals.find(letter)) + 1) {
-    [10] => [1, 0]
-    [units] => [units]
-    [10, units] if units < 10 => [1, units]
-    [tens, 10] if 1 < tens < 10 => [tens, 0]
-    [tens, 10, units] if 1 < tens < 10 and units < 10 => [tens, units]
-    else => none
-  }
 }
 
 pub spec fn Label.begins_with(self, typed: [Char]) -> Bool {

@@ -1,6 +1,7 @@
 // The labels that a map's houses have. Millions of houses have only a few thousand numbers between
 // them, so an update takes its labels from here, and a search finds them all in the cache.
-import ./label { hash_of, Label }
+import xxh
+import ./label { Label, Names }
 
 const max_leaf_size = 32
 
@@ -23,6 +24,13 @@ type Node = leaf(List<Use>) | fork(zero: Frozen<Node>, one: Frozen<Node>, paddin
 // This makes a node larger than a label's parts. Otherwise new labels fill the scattered gaps that
 // old nodes leave, which made searching a million of them three times as slow.
 type Padding = [u64; 16]
+
+// A label is found by the hash of its names.
+pub fn hash_of(names: Names) -> u64 {
+  var hash: u64 = 0
+  for name in names { hash = xxh.xxh64(name, seed: hash) }
+  hash
+}
 
 pub fn Pool.empty() -> Pool { Pool { root: leaf_of([]) } }
 

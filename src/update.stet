@@ -2,8 +2,8 @@
 import json { Json }
 import unicode
 import ./atlas { Atlas, Edit, Id, Street }
-import ./label { hash_of, Label, Names }
-import ./pool { Pool }
+import ./label { Label, Names }
+import ./pool { hash_of, Pool }
 import ./rejection { Rejection }
 
 pub data TownData is Json { id: Id, names: Names }
