@@ -33,7 +33,7 @@ pub type Town {
 // street, which is much quicker than in order of hash.
 pub type Atlas {
   pub readonly version: Int,
-  pub readonly house_labels: Pool,
+  pub readonly pool: Pool,  // The houses share its labels, as pool.stet describes.
   pub readonly towns: List<Frozen<Town>>,
 }
   // No town is on the map twice.
@@ -48,7 +48,7 @@ pub fn Street.new(id: Id, take label: Label, take houses: List<Frozen<Label>>) -
   Street { id, label, houses }
 }
 
-pub fn Atlas.empty() -> Atlas { Atlas { version: 0, towns: [], house_labels: Pool.empty() } }
+pub fn Atlas.empty() -> Atlas { Atlas { version: 0, towns: [], pool: Pool.empty() } }
 
 // Call this before a search looks at the town's houses. A search meets each street's cache misses
 // one after another, while in this short loop they overlap.
@@ -64,7 +64,7 @@ pub type Edit =
   | drop_street(town: Id, id: Id)
 
 // Returns the same edit, made of the pool's labels wherever it has them.
-pub fn Edit.sharing(self, pool: Pool) -> Edit {
+pub fn Edit.with_labels_from(self, pool: Pool) -> Edit {
   claim identical(result, self)
 
   :put_street(town, street) = self else return self
@@ -147,10 +147,7 @@ pub fn Atlas.edited(self, edits: [Edit], version: Int) -> Atlas {
     }
   }
 
-  var draft = Draft {
-    towns: Map.of(@towns, town => (town.id, town)),
-    houses: Recount(@house_labels),
-  }
+  var draft = Draft { towns: Map.of(@towns, town => (town.id, town)), recount: Recount(@pool) }
 
   prove every id: Text { identical(draft.towns.get(id), @town(id)) }
   for at, change in edits {
@@ -168,7 +165,7 @@ pub fn Atlas.edited(self, edits: [Edit], version: Int) -> Atlas {
     draft.apply(change)
   }
 
-  Atlas { version, towns: draft.finish(), house_labels: draft.houses.pool() }
+  Atlas { version, towns: draft.finish(), pool: draft.recount.pool() }
 }
 
 // A map that's being edited. What `labels` and `streets` have for a town overrides what's in
@@ -177,7 +174,7 @@ type Draft {
   towns: Map<Text, Frozen<Town>>,
   labels: Map<Text, Frozen<Label>> = Map(),
   streets: Map<Text, Map<Text, Frozen<Street>>> = Map(),
-  houses: Recount,
+  recount: Recount,  // of the houses that have each label, for the next pool
 }
   claim every id, town in @towns { town.id == id }
   claim every id, _ in @labels { @towns.has(id) }
@@ -217,18 +214,18 @@ fn Draft.apply(edit self, change: Edit) {
     }
     :put_street(town, street) => {
       replaced = @streets_to_edit(town).put(street.id, street)
-      @houses.add(street.houses)
-      if replaced is some(gone) { @houses.remove(gone.houses) }
+      @recount.add(street.houses)
+      if replaced is some(gone) { @recount.remove(gone.houses) }
     }
     :drop_town(id) => {
       town = @towns.swap_remove(id) else return
       @labels.swap_remove(id)
       streets = @streets.swap_remove(id)?.values() else town.streets
-      for gone in streets { @houses.remove(gone.houses) }
+      for gone in streets { @recount.remove(gone.houses) }
     }
     :drop_street(town, id) => {
       if not @towns.has(town) { return }
-      if @streets_to_edit(town).swap_remove(id) is some(gone) { @houses.remove(gone.houses) }
+      if @streets_to_edit(town).swap_remove(id) is some(gone) { @recount.remove(gone.houses) }
     }
   }
 }

@@ -1,5 +1,16 @@
-// The labels that a map's houses have. Millions of houses have only a few thousand numbers between
-// them, so an update takes its labels from here, and a search finds them all in the cache.
+// The labels that a map's houses share. Millions of houses have only a few thousand numbers between
+// them, so sharing saves memory, and a search finds them all in the cache. It never changes an
+// answer, since a label is only ever swapped for an equal one.
+//
+// Each version of the map has its own pool, `Atlas.pool`. A label gets there in three steps:
+// 1. As a line of an update arrives, `update.Labeler` spells it, and takes the latest pool's label
+//    if there is one. The update's other houses with those names get the same label.
+// 2. If another update commits meanwhile, that pool is out of date. So `Update.edits_to_commit`
+//    takes the labels again, from the pool of the map that's about to be edited.
+// 3. `Atlas.edited` tells a `Recount` of each house that comes or goes. That makes the next pool,
+//    which a label joins with its first house and leaves with its last.
+//
+// Startup reads the whole saved map as if it were one update to an empty one.
 import xxh
 import ./label { Label, Names }
 
@@ -23,7 +34,8 @@ type Node = leaf(List<Use>) | fork(zero: Frozen<Node>, one: Frozen<Node>, paddin
 
 // This makes a node larger than a label's parts. Otherwise new labels fill the scattered gaps that
 // old nodes leave, which made searching a million of them three times as slow.
-type Padding = [u64; 16]
+type Padding = [u64; padding_words]
+const padding_words = 16
 
 // A label is found by the hash of its names.
 pub fn hash_of(names: Names) -> u64 {
@@ -53,7 +65,7 @@ fn Node.find(self, hash: u64, bit: u64) -> Frozen<Label>? {
 // every house.
 pub type Recount {
   root: Frozen<Node>,
-  houses_gained: Map<u64, Int> = Map(),
+  houses_gained: Map<u64, Int> = Map(),  // for each label that was added or removed
   added: Map<u64, Frozen<Label>> = Map(),
 }
 
@@ -70,8 +82,14 @@ pub fn Recount.add(edit self, houses: [Frozen<Label>]) {
 // A label leaves the pool with its last house.
 pub fn Recount.remove(edit self, houses: [Frozen<Label>]) {
   for label in houses { @houses_gained.get_or_insert(hash_of(label.names), 0) -= 1 }
-  if @houses_gained.size - @added.size > max_set_aside { self = Recount(@pool()) }
+  if @labels_only_removed() > max_set_aside { @edit_tree() }
 }
+
+// Those that were added don't count, since the size of an update already limits them.
+fn Recount.labels_only_removed(self) -> Int { @houses_gained.size - @added.size }
+
+// Makes the changes that were set aside, and carries on with none.
+fn Recount.edit_tree(edit self) { self = Recount(@pool()) }
 
 pub fn Recount.pool(self) -> Pool {
   var hashes = @houses_gained.filter_map((hash, gained) => if gained != 0 { hash } else { none })
@@ -119,7 +137,7 @@ fn joined(take zero: Frozen<Node>, take one: Frozen<Node>) -> Frozen<Node> {
     return leaf_of(low + high)
   }
 
-  Frozen.of(Node.fork(zero, one, [0; 16]))
+  Frozen.of(Node.fork(zero, one, [0; padding_words]))
 }
 
 fn leaf_of(take uses: List<Use>) -> Frozen<Node> {

@@ -20,10 +20,7 @@ pub fn street(town: Str, id: Str, names: Str, houses: [Str]) -> Change {
 
 pub fn changed(atlas: Atlas, changes: [Change]) -> Atlas {
   var labeler = Labeler.new()
-  atlas.edited(
-    changes.map(change => labeler.edit_for(change, atlas.house_labels)),
-    atlas.version + 1,
-  )
+  atlas.edited(changes.map(change => labeler.edit_for(change, atlas.pool)), atlas.version + 1)
 }
 
 pub fn atlas_of(changes: [Change]) -> Atlas { changed(Atlas.empty(), changes) }

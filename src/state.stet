@@ -137,8 +137,9 @@ fn State.read_atlas(self) -> Atlas {
   // A valid map always loads, as just what was saved.
   claim if @is_valid() { succeeds and @agrees_with(result) }
 
+  // No map is in memory yet, so its pool has no labels to offer. Houses still share theirs, since
+  // one labeler makes them all, and `edited` then fills the pool.
   empty = Atlas.empty()
-  pool = empty.house_labels
   var labeler = Labeler.new(), edits = List<Edit>()
   for row in @towns.all() {
     invariant every key: (Id, Id) { empty.street_after(edits, key.0, key.1) is none }
@@ -147,7 +148,7 @@ fn State.read_atlas(self) -> Atlas {
     }
 
     edits.push(
-      labeler.edit_for(:put_town(TownData { id: row.key(), names: row.value().names }), pool)
+      labeler.edit_for(:put_town(TownData { id: row.key(), names: row.value().names }), empty.pool)
     )
   }
 
@@ -164,7 +165,7 @@ fn State.read_atlas(self) -> Atlas {
 
     (town, id) = row.key()
     StreetRow { names, houses } = row.value()
-    edits.push(labeler.edit_for(:put_street(StreetData { town, id, names, houses }), pool))
+    edits.push(labeler.edit_for(:put_street(StreetData { town, id, names, houses }), empty.pool))
   }
 
   empty.edited(edits, @version)
@@ -190,7 +191,7 @@ fn State.apply(edit self, update: Update, at_startup: Frozen<Atlas>?) -> Int {
 
   map = @atlas(at_startup)
   @version += 1
-  @atlases.put(latest, Frozen.of(map.edited(update.edits_for(map.value), @version)))
+  @atlases.put(latest, Frozen.of(map.edited(update.edits_to_commit(map.value), @version)))
   for at, change in update.changes {
     invariant if (old self).agrees_with(map.value) { @agrees_after(map.value, update.edits[..at]) }
 

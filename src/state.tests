@@ -58,9 +58,7 @@ test "updates leave the map that a plain model has, and a restart finds the same
   for steps in updates {
     var update = Update(state.version)
     for step in steps {
-      if model.follow(step) {
-        update.add(step.change(), state.atlas(at_startup).house_labels)
-      }
+      if model.follow(step) { update.add(step.change(), state.atlas(at_startup).pool) }
     }
 
     version = state.apply(update, at_startup)
@@ -74,7 +72,7 @@ test "updates leave the map that a plain model has, and a restart finds the same
 // Returns an update that was sent while the map was empty.
 fn update_of(changes: [Change]) -> Update {
   var update = Update(0)
-  for change in changes { update.add(change, Atlas.empty().house_labels) }
+  for change in changes { update.add(change, Atlas.empty().pool) }
   update
 }
 
@@ -91,7 +89,7 @@ test "the map is the same in one update, or in several that were all begun befor
 
   _ = whole.apply(update_of(all), at_startup)
   (a, b) = (divided.atlas(at_startup), whole.atlas(none))
-  expect a.towns == b.towns and a.house_labels == b.house_labels
+  expect a.towns == b.towns and a.pool == b.pool
 }
 
 test "a saved name that now has too many spellings still loads" {

@@ -77,7 +77,7 @@ fn read_changes(edit connection: listener.Connection) -> Update {
     // Displays need memory too. An update that only drops things may go on, since it frees some.
     adds_data = change is :put_town(_) | :put_street(_)
     if adds_data and not config.has_memory_for_growth(room_to_commit) { fail Rejection.not_saved }
-    update.add(change, state.latest_atlas().house_labels)
+    update.add(change, state.latest_atlas().pool)
   }
 }
 

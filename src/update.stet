@@ -68,8 +68,8 @@ pub spec fn is_street(street: Street, names: Names, houses: [Names]) -> Bool {
 // Turns changes into edits. Houses with the same names share one label, which is the pool's if it
 // has one. It finds them by a hash of their names, since copies of the names would leave holes all
 // through the atlas when they were freed.
-pub type Labeler { house_labels: Map<u64, Frozen<Label>> = Map() }
-  claim every _, label in @house_labels {
+pub type Labeler { already_spelled: Map<u64, Frozen<Label>> = Map() }
+  claim every _, label in @already_spelled {
     Label.of_house(label.names) returns _ and is_house(label.value)
   }
 
@@ -116,9 +116,9 @@ fn Labeler.house_label(edit self, names: Names, pool: Pool) -> Frozen<Label> {
   claim if succeeds { result.names == names and is_house(result.value) }
 
   hash = hash_of(names)
-  if @house_labels.get(hash) is some(label) and label.names == names { return label }
+  if @already_spelled.get(hash) is some(label) and label.names == names { return label }
   label = pool.shared(Frozen.of(Label.of_house(names)))
-  @house_labels[hash] = label
+  @already_spelled[hash] = label
   label
 }
 
@@ -128,13 +128,13 @@ pub type Update {
   pub readonly changes: List<Change> = [],
   pub readonly edits: List<Edit> = [],
   labeler: Labeler = Labeler {},
-  first_version: Int,  // of the map, when the update began
+  version_when_begun: Int,  // of the map
 }
   // What gets saved and what gets searched are the same changes, in the same order.
   claim @changes.size == @edits.size
     and every at, change in @changes { change.is_sound() and change.is_made_by(@edits[at]) }
 
-pub fn Update.new(first_version: Int) -> Update { Update { first_version } }
+pub fn Update.new(version_when_begun: Int) -> Update { Update { version_when_begun } }
 
 // The pool is the latest map's. An update doesn't keep it, or a slow one would hold on to old
 // names.
@@ -146,11 +146,11 @@ pub fn Update.add(edit self, take change: Change, pool: Pool) {
   @changes.push(change)
 }
 
-// Returns the edits, sharing this map's labels. They already do, unless another update has
-// committed since this one began.
-pub fn Update.edits_for(self, map: Atlas) -> List<Edit> {
+// Returns the edits, made of the labels in this map's pool. They already are, unless another
+// update has committed since this one began.
+pub fn Update.edits_to_commit(self, map: Atlas) -> List<Edit> {
   claim identical(result, @edits)
 
-  if map.version == @first_version { return @edits }
-  @edits.map(change => change.sharing(map.house_labels))
+  if map.version == @version_when_begun { return @edits }
+  @edits.map(change => change.with_labels_from(map.pool))
 }
