@@ -41,7 +41,7 @@ test "a character that stands for several can be typed wherever a name has it" {
   var refused = List<Text>()
   for code in 0..0x2_0000 {
     character = Char.of(u32(code)) else continue
-    if letters.fold("{character}").char_count() < 2 { continue }
+    if letters.fold("{character}", after: ' ').char_count() < 2 { continue }
     for before in ["", "a", "a "] {
       // Punctuation may be refused where it would make a second space.
       if before != "a" and letters.fold_name("{character}").is_empty() { continue }

@@ -9,8 +9,8 @@ pub const end_mark = '$'
 // Folds a whole name, leaving one space between its words. One that has nothing but untyped marks
 // keeps them, since a saved map may have it.
 pub fn fold_name(name: Str) -> Text {
-  var folded = fold(name)
-  if folded.is_blank() { folded = fold(name, keeps_untyped_marks: true) }
+  var folded = fold(name, after: ' ')
+  if folded.is_blank() { folded = fold_keeping_marks(name) }
   folded.words().list().join(" ")
 }
 
@@ -28,30 +28,56 @@ pub fn for_character(character: Char, typed: [Char]) -> List<Char> {
 
 // Folds text, leaving a space for each character that separates words. `after` is the knob's
 // character that comes before it.
-pub fn fold(text: Str, after: Char = ' ', keeps_untyped_marks: Bool = false) -> Text {
-  var folded = ""
-  var raised_run_end: Size? = none  // in `folded`, so that what's left out doesn't end a run
-  for written in text.chars {
-    if is_apostrophe(written) { continue }
+pub fn fold(text: Str, after: Char) -> Text {
+  var folding = Folding { previous: after }
+  for written in text.chars { folding.add(written) }
 
-    // Without a space, 12½ would begin with 121, and 12² would be 122.
-    starts_raised_run = is_raised_digit(written) and raised_run_end != folded.size
-    if is_fraction(written) or starts_raised_run { folded.add(" ") }
-    for part in unicode.nfkd(unicode.fold_full(unicode.nfkd("{written}"))).chars {
-      // Catalan has this dot inside words, as in Paral·lel.
-      follows_l = if folded.is_empty() { after == 'l' } else { folded.ends_with("l") }
-      if part == '·' and follows_l { continue }
-      if keeps_untyped_marks or not is_untyped_mark(part) { folded.add(fold_part(part)) }
-    }
-
-    if is_raised_digit(written) { raised_run_end = folded.size }
-  }
-
-  // Other scripts keep their marks, so put characters such as が and 한 together again.
-  unicode.nfc(folded)
+  // Put characters whose marks were kept, such as が and 한, together again.
+  unicode.nfc(folding.folded)
 }
 
-// Folds one character of decomposed, lower-case text.
+// This is for a name with no letter or digit, so no character depends on the one before it.
+fn fold_keeping_marks(name: Str) -> Text {
+  parts = name.char_list().flat_map(written => parts_of(written).char_list())
+  unicode.nfc(parts.map(fold_part).join(""))
+}
+
+// Text that's being folded. What's left out of it changes nothing here, so a soft hyphen doesn't
+// end a run of raised digits.
+type Folding { folded: Text = "", previous: Char, is_in_raised_run: Bool = false }
+
+fn Folding.add(edit self, written: Char) {
+  if @starts_own_number(written) { @write(" ") }
+  for part in parts_of(written).chars {
+    if not is_untyped_mark(part) and not @is_dot_inside_word(part) { @write(fold_part(part)) }
+  }
+
+  if is_raised_digit(written) { @is_in_raised_run = true }
+}
+
+// Without a space, 12½ would begin with 121, and 12² would be 122.
+fn Folding.starts_own_number(self, written: Char) -> Bool {
+  is_fraction(written) or (is_raised_digit(written) and not @is_in_raised_run)
+}
+
+// Catalan has this dot after an l, as in Paral·lel.
+fn Folding.is_dot_inside_word(self, part: Char) -> Bool { part == '·' and @previous == 'l' }
+
+fn Folding.write(edit self, letters: Str) {
+  for letter in letters.chars {
+    @folded.push_char(letter)
+    @previous = letter
+    @is_in_raised_run = false
+  }
+}
+
+// Splits a character into lower-case letters and their marks.
+fn parts_of(written: Char) -> Text {
+  // This is written for an apostrophe, but Unicode would split it into a space and an accent.
+  if written == '´' { return "'" }
+  unicode.nfkd(unicode.fold_full(unicode.nfkd("{written}")))
+}
+
 fn fold_part(part: Char) -> Text {
   if is_accent(part) or is_apostrophe(part) or unicode.is_default_ignorable(part) { return "" }
   if plain_form(part) is some(plain) { return plain }
@@ -62,7 +88,7 @@ fn is_accent(character: Char) -> Bool { character is '\u{300}'..='\u{36f}' }
 
 // The last two are Hebrew's geresh and gershayim.
 fn is_apostrophe(character: Char) -> Bool {
-  character is '\'' | '`' | '´' | '‘' | '’' | 'ʻ' | 'ʼ' | '\u{5f3}' | '\u{5f4}'
+  character is '\'' | '`' | '‘' | '’' | 'ʻ' | 'ʼ' | '\u{5f3}' | '\u{5f4}'
 }
 
 // A map may write these, but nobody types them.

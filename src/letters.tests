@@ -23,7 +23,7 @@ test "punctuation separates words, except for an apostrophe" {
   expect fold_name("12/3") == "12 3"
   expect fold_name("12½") == "12 1 2"
   expect fold_name("- $ -") == ""
-  expect fold("-") == " "
+  expect fold("-", after: ' ') == " "
 }
 
 test "a name never folds to the end mark, and folding it again changes nothing" (name: Text) {
@@ -123,6 +123,10 @@ test "no kind of apostrophe changes a name wherever it stands, or types anything
     expect fold_name("{before}{mark}{after}") == fold_name("{before}{after}")
     expect for_character(mark, fold_name(before).char_list()) == []
   }
+}
+
+test "an apostrophe is left out even when it's a part of another character" {
+  expect fold_name("a\u{149}b O\u{ff07}Hare") == "anb ohare"
 }
 
 test "after any character, a middle dot is nothing if the knob's last is l, and else a space" {
