@@ -3,6 +3,7 @@ part proofs/entry
 
 import ./atlas { Atlas }
 import ./choices { Choices }
+import ./keyboard
 import ./letters
 import ./listing { Listed }
 import ./search { Counts, Destination, Field, matches, Query }
@@ -125,10 +126,7 @@ pub fn Entry.press(edit self, key: Key) {
         and old @view.field is :town | :street
         and (old @view.choices.next).has(letters.end_mark) {
       fails :not_offered
-    } else if letters.for_character(
-      character,
-      (old @view.query).typed(old @view.field),
-    ) returns folded {
+    } else if keyboard.fold(character, (old @view.query).typed(old @view.field)) returns folded {
       if folded.size > 0
           and choices.leads_on(@atlas.value, old @view.query, old @view.field, folded) {
         succeeds and @view.query.extends(old @view.query, old @view.field, folded)
@@ -196,7 +194,7 @@ pub fn Entry.press(edit self, key: Key) {
   }
 
   match key {
-    :type_character(character) => @type_letters(@letters_for(character))
+    :type_character(character) => @type_character(character)
     :complete => {
       if @view.choices.completion.is_empty() { fail Refusal.nothing_to_complete }
       @type_letters(copy @view.choices.completion)
@@ -224,18 +222,14 @@ pub fn Entry.pressed(self, key: Key) -> Entry {
 // The list stops scrolling once its last row is in the window.
 fn Entry.last_top(self) -> Int { max(@view.size() - @rows, 0) }
 
-// A keyboard may send a character that the knob doesn't have, such as Ü for u, or ß for ss.
-fn Entry.letters_for(self, character: Char) -> List<Char> {
-  if @view.choices.next.has(character) or character == letters.end_mark { return [character] }
-
-  // As a space, the full stop of Hauptstr. would leave only the longer names. House 12.1 needs it.
-  may_end_a_place = @view.field is not :number and @view.choices.next.has(letters.end_mark)
-  if may_end_a_place and character is '.' | '!' | ')' { return [] }
-  letters.for_character(character, @view.query.typed(@view.field))
+fn Entry.type_character(edit self, character: Char) {
+  typed = @view.query.typed(@view.field)
+  added = keyboard.letters_for(character, @view.field, typed, offered: @view.choices.next)
+    else fail Refusal.not_offered
+  @type_letters(added)
 }
 
 fn Entry.type_letters(edit self, typed: [Char]) {
-  if typed.is_empty() { fail Refusal.not_offered }
   field = @view.field
   query = @view.query.extended(field, typed)
   counts = search.count(@atlas.value, query)

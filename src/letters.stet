@@ -14,18 +14,6 @@ pub fn fold_name(name: Str) -> Text {
   folded.words().list().join(" ")
 }
 
-// Returns the letters that a keyboard's character adds to those that were typed. As in a name, a
-// space can only follow a word.
-pub fn for_character(character: Char, typed: [Char]) -> List<Char> {
-  var added = List<Char>(), previous = typed.last() else ' '
-  for letter in fold("{character}", after: previous).chars {
-    if letter != ' ' or previous != ' ' { added.push(letter) }
-    previous = letter
-  }
-
-  added
-}
-
 // Folds text, leaving a space for each character that separates words. `after` is the knob's
 // character that comes before it.
 pub fn fold(text: Str, after: Char) -> Text {

@@ -1,3 +1,5 @@
+import ./keyboard
+
 test "case and accents are dropped" {
   expect fold_name("München") == "munchen"
   expect fold_name("Mu\u{308}nchen") == "munchen"
@@ -37,14 +39,6 @@ test "no form of the dollar sign folds to the end mark" {
   expect fold_name("a{each('$', '﹩', '＄')}b") == "a b"
 }
 
-test "a typed raised digit is a space and its digit, except where a name can't have a space" {
-  for value, digit in "⁰¹²³⁴⁵⁶⁷⁸⁹".char_list() {
-    for (typed, gap) in [("12", " "), ("a", " "), ("12 1", " "), ("12 ", ""), ("", "")] {
-      expect for_character(digit, typed.char_list()) == "{gap}{value}".char_list()
-    }
-  }
-}
-
 test "what's left out of a name doesn't end a run of raised digits, and raised letters have no gap" {
   expect fold_name("12¹{each('\u{ad}', '\u{301}', '\'', 'ʿ')}⁰") == "12 10"
   expect fold_name("1ⁱⁿ 2ª") == "1in 2a"
@@ -68,7 +62,7 @@ test "a mark that nobody types is left out of a name, unless it's all that there
   for mark in untyped_marks() {
     expect fold_name("{mark}a{mark}b {mark} c{mark}") == "ab c"
     expect fold_name("{mark}-{mark}.") == "{mark} {mark}"
-    expect for_character(mark, ['a']) == []
+    expect keyboard.fold(mark, ['a']) == []
   }
 }
 
@@ -105,7 +99,7 @@ test "no number is just a space, and one that has no plainer form is typed as it
   expect numbers.filter(number => fold_name("{number}").is_empty()) == []
   for number in numbers {
     if unicode.nfkd(unicode.fold_full("{number}")) != "{number}" { continue }
-    expect fold_name("a{number}b") == "a{number}b" and for_character(number, ['a']) == [number]
+    expect fold_name("a{number}b") == "a{number}b" and keyboard.fold(number, ['a']) == [number]
   }
 }
 
@@ -121,7 +115,7 @@ test "no kind of apostrophe changes a name wherever it stands, or types anything
 ) {
   for mark in "'`´‘’ʻʼ\u{5f3}\u{5f4}".chars {
     expect fold_name("{before}{mark}{after}") == fold_name("{before}{after}")
-    expect for_character(mark, fold_name(before).char_list()) == []
+    expect keyboard.fold(mark, fold_name(before).char_list()) == []
   }
 }
 
@@ -132,13 +126,13 @@ test "an apostrophe is left out even when it's a part of another character" {
 test "after any character, a middle dot is nothing if the knob's last is l, and else a space" {
   var misspelled = List<Char>(), mistyped = List<Char>()
   for character in characters(0, 0x1_ffff) {
-    typed = ['l'] + for_character(character, ['l'])
+    typed = ['l'] + keyboard.fold(character, ['l'])
     gap = if typed.last() is 'l' | ' ' { "" } else { " " }
     if fold_name("l{character}·a") != fold_name("l{character}{gap}a") { misspelled.push(character) }
-    if for_character('·', typed) != gap.char_list() { mistyped.push(character) }
+    if keyboard.fold('·', typed) != gap.char_list() { mistyped.push(character) }
   }
 
   expect misspelled == [] and mistyped == []
   expect fold_name("\u{13f}L \u{140}l l··l l ·l ·l") == "ll ll ll l l l"
-  expect for_character('\u{13f}', ['a']) == ['l']
+  expect keyboard.fold('\u{13f}', ['a']) == ['l']
 }
