@@ -246,12 +246,11 @@ fn Entry.pick(edit self, position: Int) {
   rows = listing.window(@atlas.value, @view.query, @view.list, position, 1)
   item = rows[0].item
   proof listing.item_is_on_the_map(@atlas.value, @view.query, @view.list, item)
+  if @view.query.has_pick(item.field()) { fail Refusal.already_picked }
   query = item.picked(@view.query)
-  if query.picked.size <= @view.query.picked.size { fail Refusal.already_picked }
   proof listing.pick_leaves_what_was_counted(@atlas.value, @view.query, @view.list, item, query)
 
-  field: Field = if item is :town(_) { :street } else { :number }
-  list: listing.Kind = if item is :town(_) { :streets } else { :houses }
+  (field, list) = after_picking(item.field())
   counts = search.count(@atlas.value, query)
   @earlier.push(@view)
   @view = View {
@@ -262,4 +261,10 @@ fn Entry.pick(edit self, position: Int) {
     list,
     top: 0,
   }
+}
+
+// Where a pick leaves the driver: the field to type in next, and the list that's shown.
+table after_picking(picked: Field) -> (Field, listing.Kind) {
+  :town              => (:street, :streets)
+  :street or :number => (:number, :houses)
 }

@@ -2,7 +2,7 @@
 part proofs/listing
 
 import ./atlas { Atlas, Street, Town }
-import ./search { Counts, Destination, matches, part_of, Query }
+import ./search { Counts, Destination, Field, matches, part_of, Query }
 
 pub type Kind = towns | streets | houses
 
@@ -18,6 +18,15 @@ pub fn Kind.size(self, counts: Counts) -> Size {
     :towns => counts.towns
     :streets => counts.streets
     :houses => counts.houses
+  }
+}
+
+// Returns the field in which this item's own name is typed.
+pub fn Item.field(self) -> Field {
+  match self {
+    :town(_) => :town
+    :street(_, _) => :street
+    :house(_) => :number
   }
 }
 

@@ -5,6 +5,7 @@ part proofs/search
 import ./atlas { Atlas, Street, Town }
 import ./label { Label }
 
+// These are in the order of the parts of a row's id.
 pub type Field = town | street | number
 
 // The letters that have been typed in each field, and the id of the row that's picked. That has a
@@ -47,16 +48,21 @@ pub spec fn Query.extends(self, shorter: Query, field: Field, letters: [Char]) -
     and @picked == shorter.picked
 }
 
+// Picking a street picks its town too, and picking a house picks all three.
+pub inline fn Query.has_pick(self, field: Field) -> Bool { @picked.size > Int(field) }
+
+inline fn Query.picked_id(self, field: Field) -> Str { @picked[Int(field)] }
+
 pub fn Query.fits_town(self, town: Town) -> Bool {
   claim result == (@admits(:town, town.id) and town.label.begins_with(@town))
 
-  (@picked.size < 1 or @picked[0] == town.id) and town.label.fits(@town)
+  (not @has_pick(:town) or @picked_id(:town) == town.id) and town.label.fits(@town)
 }
 
 pub inline fn Query.fits_street(self, street: Street) -> Bool {
   claim result == (@admits(:street, street.id) and street.label.begins_with(@street))
 
-  (@picked.size < 2 or @picked[1] == street.id) and street.label.fits(@street)
+  (not @has_pick(:street) or @picked_id(:street) == street.id) and street.label.fits(@street)
 }
 
 pub inline fn Query.fits_house(self, house: Label) -> Bool {
@@ -66,7 +72,7 @@ pub inline fn Query.fits_house(self, house: Label) -> Bool {
 }
 
 pub fn Query.admits_house(self, house: Label) -> Bool {
-  @picked.size < 3 or @picked[2] == house.names[0]
+  not @has_pick(:number) or @picked_id(:number) == house.names[0]
 }
 
 // ## What a search should find
@@ -193,10 +199,10 @@ pub inline fn count_in_street(street: Street, query: Query) -> Int {
       0
     }
 
-  takes_any_house = query.number.is_empty() and query.picked.size < 3
+  takes_any_house = query.number.is_empty() and not query.has_pick(:number)
 
   // This test is the same for every street, which makes OPEN and scrolling a short loop.
-  if query.street.is_empty() and takes_any_house and query.picked.size < 2 {
+  if query.street.is_empty() and takes_any_house and not query.has_pick(:street) {
     return street.houses.size
   }
 
