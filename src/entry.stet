@@ -96,7 +96,7 @@ pub fn Entry.new(atlas: Frozen<Atlas>, rows: Rows) -> Entry {
 }
 
 pub fn Entry.window(self) -> List<Listed> {
-  claim listing.are_rows_for(result, search.part_of(@items(), @view.top, @rows), @view.query)
+  claim listing.are_rows_for(result, listing.part_of(@items(), @view.top, @rows), @view.query)
   claim every row in result { row.item.fits(@view.query) }
 
   listing.window(@atlas.value, @view.query, @view.list, @view.top, @rows)

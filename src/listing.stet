@@ -2,7 +2,7 @@
 part proofs/listing
 
 import ./atlas { Atlas, Street, Town }
-import ./search { Counts, Destination, Field, matches, part_of, Query }
+import ./search { Counts, Destination, Field, matches, Query }
 
 pub type Kind = towns | streets | houses
 
@@ -92,6 +92,12 @@ pub spec fn are_rows_for(found: [Listed], list: [Item], query: Query) -> Bool {
     and every row in found { row.count == row.item.destinations(query).size }
 }
 
+// The part of a list that a window shows.
+pub spec fn part_of<T: Exact>(list: [T], top: Int, rows: Int) -> [T] {
+  start = min(max(top, 0), list.size)
+  list[start..min(start + max(rows, 0), list.size)]
+}
+
 // ## Listing
 
 // Returns up to `rows` rows of the list, after skipping the first `top` of them.
@@ -103,8 +109,7 @@ pub fn window(atlas: Atlas, query: Query, kind: Kind, top: Size, rows: Size) -> 
   match kind {
     :towns => town_window(atlas, query, top, rows)
     :streets => street_window(atlas, query, top, rows)
-    :houses => search.window(atlas, query, top, rows)
-      .map(destination => Listed { item: :house(destination), count: 1 })
+    :houses => house_window(atlas, query, top, rows)
   }
 }
 
@@ -114,7 +119,7 @@ fn town_window(atlas: Atlas, query: Query, top: Size, rows: Size) -> List<Listed
   var found = List<Listed>(), passed = 0
   for t, town in atlas.towns {
     invariant is_window(
-      found,
+      found.map(row => row.item),
       passed,
       atlas.towns[..t]
         .filter(each => search.matches_in_town(each, query).size > 0)
@@ -144,7 +149,7 @@ fn street_window(atlas: Atlas, query: Query, top: Size, rows: Size) -> List<List
     for s, street in town.streets {
       invariant every row in found { row.count == row.item.destinations(query).size }
       invariant is_window(
-        found,
+        found.map(row => row.item),
         passed,
         before
           + town.streets[..s]
@@ -163,6 +168,57 @@ fn street_window(atlas: Atlas, query: Query, top: Size, rows: Size) -> List<List
   }
 
   found
+}
+
+fn house_window(atlas: Atlas, query: Query, top: Size, rows: Size) -> List<Listed> {
+  claim are_rows_for(result, part_of(items(atlas, query, :houses), top, rows), query)
+
+  var found = List<Destination>(), passed = 0
+  for t, town in atlas.towns {
+    invariant is_window(
+      found,
+      passed,
+      atlas.towns[..t].flat_map(each => search.matches_in_town(each, query)),
+      top,
+      rows,
+    )
+
+    spec before = atlas.towns[..t].flat_map(each => search.matches_in_town(each, query))
+    if found.size == rows or not query.fits_town(town.value) { continue }
+    if not query.number.is_empty() { town.prefetch_houses() }
+    for s, street in town.streets {
+      invariant is_window(
+        found,
+        passed,
+        before + town.streets[..s].flat_map(each => search.matches_in_street(town, each, query)),
+        top,
+        rows,
+      )
+
+      if found.size == rows { continue }
+      in_street = search.count_in_street(street.value, query)
+      if in_street > 0 and passed + in_street > top {
+        found.extend(
+          destinations_in(town, street, query)[max(top - passed, 0)..]
+            .first_items(rows - found.size)
+        )
+      }
+
+      passed += in_street
+    }
+  }
+
+  found.map(destination => Listed { item: :house(destination), count: 1 })
+}
+
+fn destinations_in(town: Frozen<Town>, street: Frozen<Street>, query: Query) -> List<Destination> {
+  claim if query.admits(:street, street.id) and street.label.begins_with(query.street) {
+    identical(result, search.matches_in_street(town, street, query))
+  }
+
+  street.houses
+    .filter(house => query.fits_house(house.value))
+    .map(house => Destination { town, street, house })
 }
 
 // ## Picking

@@ -210,69 +210,3 @@ pub inline fn count_in_street(street: Street, query: Query) -> Int {
   if takes_any_house { return street.houses.size }
   street.houses.count(house => query.fits_house(house.value))
 }
-
-// Returns up to `rows` of the destinations that fit, after skipping the first `top` of them.
-pub fn window(atlas: Atlas, query: Query, top: Size, rows: Size) -> List<Destination> {
-  claim identical(result, part_of(matches(atlas, query), top, rows))
-
-  var found = List<Destination>(), passed = 0
-  for t, town in atlas.towns {
-    invariant is_window(
-      found,
-      passed,
-      atlas.towns[..t].flat_map(each => matches_in_town(each, query)),
-      top,
-      rows,
-    )
-
-    spec before = atlas.towns[..t].flat_map(each => matches_in_town(each, query))
-    if found.size == rows or not query.fits_town(town.value) { continue }
-    if not query.number.is_empty() { town.prefetch_houses() }
-    for s, street in town.streets {
-      invariant is_window(
-        found,
-        passed,
-        before + town.streets[..s].flat_map(each => matches_in_street(town, each, query)),
-        top,
-        rows,
-      )
-
-      if found.size == rows { continue }
-      in_street = count_in_street(street.value, query)
-      if in_street > 0 and passed + in_street > top {
-        found.extend(
-          list_street(town, street, query)[max(top - passed, 0)..].first_items(rows - found.size)
-        )
-      }
-
-      passed += in_street
-    }
-  }
-
-  found
-}
-
-fn list_street(town: Frozen<Town>, street: Frozen<Street>, query: Query) -> List<Destination> {
-  claim if query.admits(:street, street.id) and street.label.begins_with(query.street) {
-    identical(result, matches_in_street(town, street, query))
-  }
-
-  street.houses
-    .filter(house => query.fits_house(house.value))
-    .map(house => Destination { town, street, house })
-}
-
-spec fn is_window(
-  found: [Destination],
-  passed: Int,
-  list: [Destination],
-  top: Int,
-  rows: Int,
-) -> Bool {
-  identical(found, part_of(list, top, rows)) and (found.size == rows or passed == list.size)
-}
-
-pub spec fn part_of<T: Exact>(list: [T], top: Int, rows: Int) -> [T] {
-  start = min(max(top, 0), list.size)
-  list[start..min(start + max(rows, 0), list.size)]
-}

@@ -1,3 +1,4 @@
+import ./listing
 import ./plain_search { query_after, remaining, small_atlas, SmallMap }
 import ./sample_maps { atlas_of, street, town }
 
@@ -32,8 +33,15 @@ test "a town or a street is counted only if a destination remains in it" {
   expect count(bavaria(), query_of("", "", "17")) == Counts { towns: 1, streets: 1, houses: 1 }
 }
 
+fn houses_shown(atlas: Atlas, query: Query, top: Size, rows: Size) -> List<Destination> {
+  listing.window(atlas, query, :houses, top, rows).map(row => {
+    :house(destination) = row.item else panic("the list of houses has only houses")
+    destination
+  })
+}
+
 test "a window runs on from one street and town to the next" {
-  rows = window(bavaria(), query_of("", "ma", "1"), 1, 9)
+  rows = houses_shown(bavaria(), query_of("", "ma", "1"), 1, 9)
   expect rows.map(row => "{row.town.id}{row.street.id} {row.house.names[0]}")
     == ["m1 12", "m2 1", "m2 17", "n1 1"]
 }
@@ -54,7 +62,7 @@ test "the count and every window agree with a plain search" (
 
   for top in 0..=expected.size {
     for rows in [0, 1, 3, 7] {
-      expect window(atlas, query, top, rows) == expected[top..].first_items(rows)
+      expect houses_shown(atlas, query, top, rows) == expected[top..].first_items(rows)
     }
   }
 }

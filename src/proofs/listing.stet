@@ -1,9 +1,8 @@
 // How each list stands to the list of matches.
 part of listing
 
-spec fn is_window(found: [Listed], passed: Int, list: [Item], top: Int, rows: Int) -> Bool {
-  identical(found.map(row => row.item), part_of(list, top, rows))
-    and (found.size == rows or passed == list.size)
+spec fn is_window<T: Exact>(found: [T], passed: Int, list: [T], top: Int, rows: Int) -> Bool {
+  identical(found, part_of(list, top, rows)) and (found.size == rows or passed == list.size)
 }
 
 pub proof fn size_is_right(atlas: Atlas, query: Query, kind: Kind, counts: Counts) {
