@@ -214,14 +214,7 @@ pub proof fn labels_are_counted(atlas: Atlas, query: Query, field: Field, counts
   }
 
   has_a_label_for_each_row(atlas, query, field)
-  streets_add_up(atlas.towns, query)
-}
-
-proof fn streets_add_up(towns: [Frozen<Town>], query: Query) {
-  claim towns.sum(town => search.streets_left(town, query).size)
-    == towns.flat_map(town => search.streets_left(town, query)).size
-
-  if towns.size > 0 { streets_add_up(towns[..towns.size - 1], query) }
+  search.streets_add_up(atlas.towns, query, town => search.streets_left(town, query))
 }
 
 pub proof fn has_a_label_for_each_row(atlas: Atlas, query: Query, field: Field) {

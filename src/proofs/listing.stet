@@ -9,14 +9,9 @@ pub proof fn size_is_right(atlas: Atlas, query: Query, kind: Kind, counts: Count
   require counts.are_right(atlas, query)
   claim kind.size(counts) == items(atlas, query, kind).size
 
-  if kind is :streets { streets_add_up(atlas.towns, query) }
-}
-
-proof fn streets_add_up(towns: [Frozen<Town>], query: Query) {
-  claim towns.sum(town => search.streets_left(town, query).size)
-    == towns.flat_map(town => street_items(town, query)).size
-
-  if towns.size > 0 { streets_add_up(towns[..towns.size - 1], query) }
+  if kind is :streets {
+    search.streets_add_up(atlas.towns, query, town => street_items(town, query))
+  }
 }
 
 proof fn items_fit(atlas: Atlas, query: Query, kind: Kind) {

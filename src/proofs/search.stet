@@ -74,3 +74,15 @@ proof fn towns_are_listed_once(towns: [Frozen<Town>], query: Query) {
     joined_has_no_repeat(listed, matches_in_town(last, query))
   }
 }
+
+// The count of streets is the size of any list that has a row for each street that remains.
+pub proof fn streets_add_up<T: Exact>(
+  towns: [Frozen<Town>],
+  query: Query,
+  rows_in: fn(Frozen<Town>) -> List<T>,
+) {
+  require every town in towns { rows_in(town).size == streets_left(town, query).size }
+  claim towns.sum(town => streets_left(town, query).size) == towns.flat_map(rows_in).size
+
+  if towns.size > 0 { streets_add_up(towns[..towns.size - 1], query, rows_in) }
+}
