@@ -22,15 +22,14 @@
 - A connection is closed after an hour of silence, an unknown command or a line that's too long.
 
 ### Spelling and order
-- A typed character that the knob lacks is folded as names are, so Ü types u, ß types ss in one step, and a hyphen types a space.
-- Any run of punctuation other than apostrophes is one space, so a second space is refused. So is a character that ends in punctuation, such as ⑴, at the end of a name.
+- A character that ends in punctuation, such as ⑴, is refused when it's typed at the end of a name.
 - The other forms of `.`, `!` and `)`, such as the full-width ）, type a space even where a name may end.
 - Greek's ano teleia (U+0387) counts as a middle dot.
 - An Arabic mark's isolated form, such as U+FE76, separates words as ¨ does.
 - Something that's left out of a name, such as a soft hyphen, doesn't end a run of raised digits. A run has no space after it, and lowered or circled digits have none before them, so 12₂ is spelled 122.
-- The same abbreviations apply to every town and street, whatever its language, so St Albans is also found as Sankt Albans. Houses aren't abbreviated.
-- Each list is in order of the main names of town, street and house, even when a row shows an alternate name. Leading zeros don't count.
-- The order goes by a name's plain spelling, so ③ and ㊂, which are spelled 3 and 三, are both ordered as 3.
+- The same abbreviations apply to every town and street, whatever its language, so St Albans is also found as Sankt Albans.
+- Each list is in order of town, then street, then house. Leading zeros don't count.
+- ③ and ㊂ are spelled 3 and 三, so both are ordered as 3.
 
 ### Updating the map
 - Two houses of a street can't have the same main name, apart from case, though they may share other names. Towns and streets are told apart by id alone.
