@@ -149,7 +149,7 @@ On the test's map, a typical key takes a few milliseconds, and the server starts
 Those times hold only for a map like the test's. These maps also had five million destinations:
 - With streets such as "N St Berg Ave W" and numbers up to 30,000, a number's first key took 360 ms, and starting took 11 s.
 - With 900,000 different numbers, that key took 730 ms.
-- With an alternate name that every house shared, keys in the number field took 300 to 600 ms.
+- With an alternate name that every house shared, keys in the number field took up to 430 ms.
 
 An update's time grows with the map's towns, however little it changes. One took 1 ms with ten towns, and 10 ms with 35,000.
 
